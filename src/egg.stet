@@ -58,7 +58,7 @@ pub fn Egg.is_in_tray(self) -> Bool {
 }
 
 pub fn Egg.record(edit self, event: Event) {
-  require may_follow(@latest().action, event.action)
+  proved require may_follow(@latest().action, event.action)
   claim @history == old @history + [event]
 
   @history.push(event)

@@ -1,0 +1,171 @@
+// A tray of eggs. Each egg is kept under the place where it was loaded, even after it's removed,
+// so neither a turn nor a removal moves anything.
+import ./egg { Action, Egg, Event, Stamp, may_follow }
+import ./view { Place, Shape, Turn, View, carries }
+
+// What the keeper wrote for one position.
+pub type Code = empty | unchecked | entry(Action)
+
+// Why a code can't be true of its position. `home` is where the egg was loaded.
+pub type Conflict = never_loaded | ruled_out(home: Place, by_event: Event)
+
+pub type Refusal =
+  | no_eggs
+  | uneven_rows
+  | no_such_row(shape: Shape)
+  | wrong_length(shape: Shape, codes: Int)
+  | conflict(place: Place, code: Code, conflict: Conflict)
+
+pub type Tray { pub readonly view: View, pub readonly eggs: Map<Place, Egg> }
+
+spec fn is_filled(layout: [List<Bool>], place: Place) -> Bool {
+  1 <= place.row <= layout.size
+    and 1 <= place.position <= layout[place.row - 1].size
+    and layout[place.row - 1][place.position - 1]
+}
+
+// `layout` has a list for each row, which says whether each position holds an egg.
+pub fn Tray.load(layout: [List<Bool>], stamp: Stamp) -> Tray {
+  claim succeeds
+    == (layout.any(row => row.has(true)) and layout.all(row => row.size == layout[0].size))
+  claim if succeeds {
+    result.eggs.size == layout.sum(row => row.count(has_egg => has_egg))
+  }
+
+  claim if succeeds {
+    every place: Place {
+      (result.egg_at(place) is not none) == is_filled(layout, place)
+    }
+  }
+
+  if not layout.any(row => row.has(true)) { fail Refusal.no_eggs }
+  shape = Shape { rows: layout.size, positions: layout[0].size }
+  if not layout.all(row => row.size == shape.positions) { fail Refusal.uneven_rows }
+
+  var eggs = Map<Place, Egg>()
+  for row_index, row in layout {
+    invariant eggs.size == layout[..row_index].sum(done => done.count(has_egg => has_egg))
+    invariant every home: Place {
+      eggs.has(home) == (is_filled(layout, home) and home.row <= row_index)
+    }
+
+    spec in_earlier_rows = eggs.size
+    for index, has_egg in row {
+      invariant eggs.size == in_earlier_rows + row[..index].count(filled => filled)
+      invariant every home: Place {
+        eggs.has(home)
+          == (is_filled(layout, home)
+            and (home.row <= row_index or (home.row == row_index + 1 and home.position <= index)))
+      }
+
+      place = Place { row: row_index + 1, position: index + 1 }
+      if has_egg { eggs[place] = Egg(stamp, place) }
+    }
+  }
+
+  Tray { view: View(shape), eggs }
+}
+
+// The egg that was loaded into the position that's now seen at `place`, even if it has been
+// removed.
+spec fn Tray.egg_at(self, place: Place) -> Egg? {
+  if @view.shape().has(place) { @eggs.get(@view.home(place)) } else { none }
+}
+
+pub fn Tray.turn(edit self, turn: Turn) {
+  claim identical(@eggs, old @eggs)
+  claim every from: Place, to: Place {
+    if carries(turn, (old @view).shape(), from, to) { @egg_at(to) == (old self).egg_at(from) }
+  }
+
+  @view = @view.turned(turn)
+}
+
+spec fn is_possible(code: Code, found: Egg?) -> Bool {
+  some(egg) = found else return code is :empty
+  match code {
+    :empty => not egg.is_in_tray()
+    :unchecked => egg.is_in_tray()
+    :entry(action) => may_follow(egg.latest().action, action)
+  }
+}
+
+fn Tray.conflict(self, place: Place, code: Code) -> Conflict? {
+  require @view.shape().has(place)
+  claim (result is none) == is_possible(code, @egg_at(place))
+
+  home = @view.home(place)
+  egg = @eggs.get(home) else return if code is :empty { none } else { :never_loaded }
+  fits = match code {
+    :empty => not egg.is_in_tray()
+    :unchecked => egg.is_in_tray()
+    :entry(action) => may_follow(egg.latest().action, action)
+  }
+
+  if fits { none } else { :ruled_out(home, egg.latest()) }
+}
+
+// Says whether `after` is `before` with just this event added to its history.
+spec fn gained(before: Egg?, after: Egg?, event: Event) -> Bool {
+  before is some(was) and after is some(egg) and egg.history == was.history + [event]
+}
+
+// Records one code for each position of a row, as the tray faces now.
+pub fn Tray.write_row(edit self, row: Int, codes: [Code], stamp: Stamp) {
+  // A row is accepted exactly when all of it is possible, and a refused one changes nothing.
+  claim succeeds
+    == (1 <= row <= @view.shape().rows
+      and codes.size == @view.shape().positions
+      and every index in 0..codes.size {
+        is_possible(codes[index], (old self).egg_at(Place { row, position: index + 1 }))
+      })
+
+  claim if fails { identical(self, old self) }
+
+  // No egg moves, appears or disappears.
+  claim @view == old @view and @eggs.keys() == (old @eggs).keys()
+
+  // Each entry lands on the egg that's seen at its place, and every other egg is left alone.
+  claim if succeeds {
+    every place: Place {
+      if @view.shape().has(place) {
+        if place.row == row and codes[place.position - 1] is :entry(action) {
+          gained((old self).egg_at(place), @egg_at(place), Event { action, stamp, seen_at: place })
+        } else {
+          @egg_at(place) == (old self).egg_at(place)
+        }
+      }
+    }
+  }
+
+  shape = @view.shape()
+  if not (1 <= row <= shape.rows) { fail Refusal.no_such_row(shape) }
+  if codes.size != shape.positions { fail Refusal.wrong_length(shape, codes.size) }
+  for index, code in codes {
+    place = Place { row, position: index + 1 }
+    if @conflict(place, code) is some(conflict) { fail Refusal.conflict(place, code, conflict) }
+  }
+
+  for index, code in codes {
+    invariant every place: Place {
+      if shape.has(place) {
+        if place.row == row
+            and place.position <= index
+            and codes[place.position - 1] is :entry(done) {
+          gained((old self).egg_at(place), @egg_at(place), Event {
+            action: done,
+            stamp,
+            seen_at: place,
+          })
+        } else {
+          @egg_at(place) == (old self).egg_at(place)
+        }
+      }
+    }
+
+    :entry(action) = code else continue
+    seen_at = Place { row, position: index + 1 }
+    edit egg = @eggs.get(@view.home(seen_at)) else panic("an entry with no conflict has an egg")
+    egg.record(Event { action, stamp, seen_at })
+  }
+}
