@@ -1,0 +1,72 @@
+// Reads one line of a log. README.md describes the notation.
+import time
+import ./tray { Code }
+import ./view { Turn }
+
+pub type Entry =
+  | date(time.Date)
+  | load(tray: Text, layout: List<List<Bool>>)
+  | turn(tray: Text, turn: Turn)
+  | row(tray: Text, row: Int, codes: List<Code>)
+
+pub type Unreadable =
+  | not_utf8
+  | control_character
+  | unknown_line
+  | bad_date
+  | date_not_alone
+  | bad_layout(Char)
+  | bad_turn
+  | bad_code(Char)
+
+// Returns none for a line that's blank, or only a comment.
+pub fn parse_line(line: [u8]) -> Entry? {
+  // If a file's lines end in CR alone, a comment mustn't silently swallow all that follows it.
+  if line.has('\r') { fail Unreadable.control_character }
+
+  (before_comment, _) = line.cut('#')
+  text = before_comment.utf8() else fail Unreadable.not_utf8
+  if text.char_list().any(char => char != '\t' and char.is_unsafe_to_print()) {
+    fail Unreadable.control_character
+  }
+
+  words = text.words().list()
+  first = try words.first()
+  if time.Date.parse(first) is some(date) {
+    if words.size > 1 { fail Unreadable.date_not_alone }
+    return :date(date)
+  }
+
+  match words {
+    [word] if word[0].is_digit() => fail Unreadable.bad_date
+    [tray, "load", ..] => :load(tray, words[2..].map(row => parse_layout_row(row)))
+    [tray, "turn", turn] => :turn(tray, Turn.from_name(turn) else fail Unreadable.bad_turn)
+    [_, "turn", ..] => fail Unreadable.bad_turn
+    [tray, number, codes] => {
+      row = number.parse_digits(10) else fail Unreadable.unknown_line
+      :row(tray, row, codes.char_list().map(char => parse_code(char)))
+    }
+    else => fail Unreadable.unknown_line
+  }
+}
+
+fn parse_layout_row(row: Str) -> List<Bool> {
+  row.char_list().map(char => match char {
+    'o' => true
+    '.' => false
+    else => fail Unreadable.bad_layout(char)
+  })
+}
+
+fn parse_code(char: Char) -> Code {
+  match char {
+    'd' => :entry(:developing)
+    'i' => :entry(:infertile)
+    'x' => :entry(:dead)
+    'h' => :entry(:hatched)
+    'r' => :entry(:removed)
+    '-' => :unchecked
+    '.' => :empty
+    else => fail Unreadable.bad_code(char)
+  }
+}

@@ -1,0 +1,40 @@
+test "each kind of line" {
+  expect parse_line("2027-03-01") == :date(time.Date { year: 2027, month: 3, day: 1 })
+  expect parse_line("A load oo .o") == :load("A", [[true, true], [false, true]])
+  expect parse_line("A turn cw") == :turn("A", :cw)
+  expect parse_line("A turn ccw") == :turn("A", :ccw)
+  expect parse_line("A turn half") == :turn("A", :half)
+  expect parse_line("A 12 dixhr-.") == :row("A", 12, [
+    :entry(:developing),
+    :entry(:infertile),
+    :entry(:dead),
+    :entry(:hatched),
+    :entry(:removed),
+    :unchecked,
+    :empty,
+  ])
+}
+
+test "comments and spacing don't matter" {
+  expect parse_line(each("", " \t", "# A 1 h")) is none
+  expect parse_line(['#', 0xff]) is none
+  expect parse_line("  A\t1   h# at last") == :row("A", 1, [:entry(:hatched)])
+}
+
+test "a tray's name is any word but a date" {
+  name = each("7", "load", "turn", "Hühner")
+  expect parse_line("{name} load o") == :load(name, [[true]])
+  expect parse_line("2027-03-01 load o") fails :date_not_alone
+}
+
+test "a line that can't be read is refused" {
+  expect parse_line(['A', 0xff]) fails :not_utf8
+  expect parse_line(each("# note\rA 1 h", "A\u{1b} load o")) fails :control_character
+  expect parse_line(each("2027-02-29", "1/3/27")) fails :bad_date
+  expect parse_line("A load oo 3") fails :bad_layout('3')
+  expect parse_line(each("A turn", "A turn left", "A turn cw cw")) fails :bad_turn
+  expect parse_line("A 1 dé") fails :bad_code('é')
+  expect parse_line(
+    each("A", "A 1", "A 1 dd dd", "A -1 d", "A 99999999999999999999 d")
+  ) fails :unknown_line
+}
