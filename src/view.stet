@@ -3,6 +3,9 @@
 // Rows count from the back of the tray, and positions from the left. Both start at 1.
 pub data Place { row: Int, position: Int }
 
+// An egg is named for the place where it was loaded.
+pub fn Place.egg_name(self) -> Text { "{@row}.{@position}" }
+
 pub data Shape { rows: Size, positions: Size }
 
 pub fn Shape.has(self, place: Place) -> Bool {

@@ -1,0 +1,59 @@
+// Tells the keeper why a line was refused.
+import ./incubator { Rejection }
+import ./notation { Unreadable }
+import ./tray { Code, Conflict, Refusal }
+
+pub fn unreadable(reason: Unreadable) -> Text {
+  match reason {
+    :not_utf8 => "the line isn't UTF-8"
+    :control_character => "the line has a control character"
+    :unknown_line => "expected a date, 'TRAY load ROWS', 'TRAY turn DIRECTION' or 'TRAY ROW CODES'"
+    :bad_date => "expected a real date, written as YYYY-MM-DD"
+    :date_not_alone => "a date goes on a line of its own"
+    :bad_layout(char) => "'{char}' can't be loaded: write o for an egg, and . for a gap"
+    :bad_turn => "a turn is cw, ccw or half"
+    :bad_code(char) => "'{char}' isn't a code: the codes are d i x h r - and ."
+  }
+}
+
+pub fn rejection(reason: Rejection) -> Text {
+  match reason {
+    :earlier_date(latest) => "dates can't go backward, and the log has reached {latest}"
+    :already_loaded(name) => "tray {name} is already loaded: give a new batch a new name"
+    :not_loaded(name) => "tray {name} hasn't been loaded"
+    :in_tray(name, refusal) => tray_refusal(name, refusal)
+  }
+}
+
+fn tray_refusal(name: Str, refusal: Refusal) -> Text {
+  match refusal {
+    :no_eggs => "tray {name} is loaded with no eggs"
+    :uneven_rows => "the rows of tray {name} differ in length: write . for each gap"
+    :no_such_row(shape) =>
+      "there's no such row: as tray {name} faces now, it has {shape.rows.with_noun("row")}"
+    :wrong_length(shape, codes) => {
+      positions = shape.positions.with_noun("position")
+      "found {codes.with_noun("code")}, but as tray {name} faces now, a row has {positions}"
+    }
+    :conflict(place, code, conflict) => {
+      position = "tray {name}, row {place.row}, position {place.position}"
+      "{position} is marked {code_meaning(code)}, but {known_fact(code, conflict)}"
+    }
+  }
+}
+
+fn code_meaning(code: Code) -> Str {
+  match code {
+    :empty => "empty"
+    :unchecked => "as an unchecked egg"
+    :entry(action) => action.name
+  }
+}
+
+fn known_fact(code: Code, conflict: Conflict) -> Text {
+  :ruled_out(home, event) = conflict else return "no egg was loaded there"
+  egg = "egg {home.egg_name()}"
+  if code is :empty { return "{egg} is there: mark it r when it's taken out" }
+  verb = if event.action is :removed { "was" } else { "was marked" }
+  "{egg} {verb} {event.action.name} on line {event.stamp.line}"
+}
