@@ -9,7 +9,7 @@ import ./messages
 import ./notation
 import ./report
 
-// Reads an incubator log, and prints each egg's history.
+// Reads an incubator log, and prints each egg's history and each tray's totals.
 //
 // The log comes from standard input if no file is named. Its lines are:
 //

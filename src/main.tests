@@ -13,6 +13,8 @@ const short_report = """
       2027-03-08  infertile   row 1, position 1 (line 4)
       2027-03-08  removed     row 1, position 1 (line 5)
 
+  Tray  Loaded  Hatched  Infertile  Dead  Removed  Incubating  Hatch rate
+  A          2        0          1     0        0           1          0%
 
   """
 
@@ -35,6 +37,29 @@ test "a log is read from a file or standard input" with scenarios {
     expect run_command("") == CommandResult { stdout: "No trays are loaded.\n" }
     expect run_command("x")
       == CommandResult { exit_code: 2, stderr: "hatch: \"x\": no such file or folder\n" }
+  })
+}
+
+test "the totals count each egg once, whether or not it's still in its tray" with scenarios {
+  log = """
+    Hens load ooooo ooooo ooooo
+    Hens 1 hiixx
+    Hens 2 xdd--
+    Hens 3 dd---
+    Hens 1 rr-r-
+    Hens 2 -rrrr
+    Quail load o.oo
+    Quail 1 h.hd
+    """
+  summary = """
+    Tray       Loaded  Hatched  Infertile  Dead  Removed  Incubating  Hatch rate
+    Hens           15        1          2     3        4           5          6%
+    Quail           3        2          0     0        0           1         66%
+    All trays      18        3          2     3        4           6         16%
+
+    """
+  with_tool(() => {
+    expect run_command("", input: log).stdout.ends_with("\n\n" + summary)
   })
 }
 

@@ -1,5 +1,7 @@
-// Lays out the report.
+// Lays out the report. The totals come last, so that they're what stays on the screen.
+import unicode
 import ./egg { Egg }
+import ./totals { Totals }
 import ./tray { Tray }
 import ./view { Place }
 
@@ -11,6 +13,8 @@ pub fn write<E>(trays: Map<Text, Tray>, add: fn([u8]) fails E) {
     for home, loaded_egg in loaded_tray.eggs { add(history(home, loaded_egg)) }
     add("\n")
   }
+
+  add(summary(trays))
 }
 
 fn history(home: Place, egg: Egg) -> Text {
@@ -23,4 +27,34 @@ fn history(home: Place, egg: Egg) -> Text {
   }
 
   text
+}
+
+fn summary(trays: Map<Text, Tray>) -> Text {
+  var rows: List<List<Text>> = [
+    ["Tray", "Loaded", "Hatched", "Infertile", "Dead", "Removed", "Incubating", "Hatch rate"],
+  ]
+  var overall = Totals {}
+  for name, loaded_tray in trays {
+    counts = Totals.of_tray(loaded_tray)
+    rows.push(summary_row(name, counts))
+    overall = overall.plus(counts)
+  }
+
+  if trays.size > 1 { rows.push(summary_row("All trays", overall)) }
+  unicode.format_table(rows, [:left, :right, :right, :right, :right, :right, :right, :right])
+}
+
+fn summary_row(name: Str, counts: Totals) -> List<Text> {
+  // Rounding down keeps 100% for a tray in which every egg hatched.
+  percent = 100 * counts.hatched / counts.loaded()
+  [
+    name,
+    "{counts.loaded()}",
+    "{counts.hatched}",
+    "{counts.infertile}",
+    "{counts.dead}",
+    "{counts.removed}",
+    "{counts.incubating}",
+    "{percent}%",
+  ]
 }
