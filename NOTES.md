@@ -19,3 +19,16 @@
 3. Every egg that I loaded is in the totals exactly once, even if it's removed or still incubating.
 4. An impossible entry is reported with its line, and never accepted, even in part.
 5. An egg's history has everything that I wrote about it, in order, and nothing else.
+
+## Other rules
+
+- A tray is loaded once, with at least one egg, and is never refilled. A new batch gets a new name.
+- Tray names are compared exactly, so `a` isn't `A`. Codes and keywords are in lower case.
+- A row may be checked several times on one date, and rows that weren't checked are left out.
+- One line may both check eggs and remove others.
+- Nothing is assumed about how long incubation takes, so a hatch is accepted on any date.
+- Entries before the first date line are shown with "no date".
+- A line with several mistakes is reported once, for the first.
+- A log is UTF-8, apart from its comments, and its lines end in LF or CR LF. A lone CR is refused
+  anywhere, and other control characters, apart from tabs, are refused outside comments.
+- The totals have an "All trays" row if there's more than one tray. An empty log isn't an error.

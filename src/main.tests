@@ -63,6 +63,25 @@ test "the totals count each egg once, whether or not it's still in its tray" wit
   })
 }
 
+const example_log: [u8] = embed "../examples/spring.log"
+
+test "the README's example" with scenarios {
+  with_tool(() => {
+    lines =
+      run_command("", input: example_log).stdout.lines().map(line => line.words().list().join(" "))
+    expect lines.filter(line => line.starts_with("Egg")) == [
+      "Egg 1.1: incubating",
+      "Egg 1.2: hatched",
+      "Egg 1.3: infertile",
+      "Egg 1.4: removed",
+      "Egg 2.1: hatched",
+      "Egg 2.2: dead",
+      "Egg 2.3: hatched",
+    ]
+    expect lines.last() == "A 7 3 1 1 1 1 42%"
+  })
+}
+
 test "an impossible entry is reported with its line and its reason" with scenarios {
   with_tool(() => {
     first = "tray A, row 1, position 1 is marked"
