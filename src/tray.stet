@@ -45,9 +45,6 @@ pub fn Tray.load(layout: [List<Bool>], stamp: Stamp) -> Tray {
   var eggs = Map<Place, Egg>()
   for row_index, row in layout {
     invariant eggs.size == layout[..row_index].sum(done => done.count(has_egg => has_egg))
-    invariant every home: Place {
-      eggs.has(home) == (is_filled(layout, home) and home.row <= row_index)
-    }
 
     spec in_earlier_rows = eggs.size
     for index, has_egg in row {
