@@ -31,5 +31,21 @@ test ! -s out
 expect_exit 2 "$PROGRAM" missing
 expect_text err 'no such file or folder'
 
+onto_full_disk() { "$@" > /dev/full; }
+
+# A short report fails only when it's flushed, and a long one fails partway through.
+: > empty
+echo 'A load o' > short
+awk 'BEGIN { for (tray = 0; tray < 5000; tray++) print "T" tray, "load oooo" }' > long
+for log in empty short long; do
+  expect_exit 0 "$PROGRAM" $log
+  expect_exit 3 onto_full_disk "$PROGRAM" $log
+  expect_text err 'hatch: the report is incomplete: "standard output": the disk is full'
+done
+
+expect_exit 2 "$PROGRAM" --tray short
+expect_text err --tray
+test ! -s out
+
 expect_exit 0 "$PROGRAM" --help
 expect_text out usage
