@@ -33,14 +33,8 @@ fn summary(trays: Map<Text, Tray>) -> Text {
   var rows: List<List<Text>> = [
     ["Tray", "Loaded", "Hatched", "Infertile", "Dead", "Removed", "Incubating", "Hatch rate"],
   ]
-  var overall = Totals {}
-  for name, loaded_tray in trays {
-    counts = Totals.of_tray(loaded_tray)
-    rows.push(summary_row(name, counts))
-    overall = overall.plus(counts)
-  }
-
-  if trays.size > 1 { rows.push(summary_row("All trays", overall)) }
+  for name, loaded_tray in trays { rows.push(summary_row(name, Totals.of_tray(loaded_tray))) }
+  if trays.size > 1 { rows.push(summary_row("All trays", Totals.of_trays(trays))) }
   unicode.format_table(rows, [:left, :right, :right, :right, :right, :right, :right, :right])
 }
 

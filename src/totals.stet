@@ -38,8 +38,26 @@ pub fn Totals.of_tray(tray: Tray) -> Totals {
   totals
 }
 
-pub fn Totals.plus(self, other: Totals) -> Totals {
+pub fn Totals.of_trays(trays: Map<Text, Tray>) -> Totals {
+  claim result.loaded() == trays.values().sum(tray => tray.eggs.size)
+  claim result.hatched == trays.values().sum(tray => eggs_with(:hatched, tray))
+  claim result.infertile == trays.values().sum(tray => eggs_with(:infertile, tray))
+  claim result.dead == trays.values().sum(tray => eggs_with(:dead, tray))
+  claim result.removed == trays.values().sum(tray => eggs_with(:removed, tray))
+  claim result.incubating == trays.values().sum(tray => eggs_with(:incubating, tray))
+
+  var totals = Totals {}
+  for _, tray in trays { totals = totals.plus(Totals.of_tray(tray)) }
+  totals
+}
+
+fn Totals.plus(self, other: Totals) -> Totals {
   claim result.loaded() == @loaded() + other.loaded()
+  claim result.hatched == @hatched + other.hatched
+  claim result.infertile == @infertile + other.infertile
+  claim result.dead == @dead + other.dead
+  claim result.removed == @removed + other.removed
+  claim result.incubating == @incubating + other.incubating
 
   Totals {
     hatched: @hatched + other.hatched,
