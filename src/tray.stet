@@ -1,7 +1,7 @@
 // A tray of eggs. Each egg is kept under the place where it was loaded, even after it's removed,
 // so neither a turn nor a removal moves anything.
 import ./egg { Action, Egg, Event, Stamp, may_follow }
-import ./view { Place, Shape, Turn, View, carries }
+import ./view { Place, Shape, Turn, View, carries, no_position_is_hidden }
 
 // What the keeper wrote for one position.
 pub type Code = empty | unchecked | entry(Action)
@@ -17,6 +17,9 @@ pub type Refusal =
   | conflict(place: Place, code: Code, conflict: Conflict)
 
 pub type Tray { pub readonly view: View, pub readonly eggs: Map<Place, Egg> }
+  claim @eggs.size > 0  // The hatch rate divides by this.
+  // Each egg is kept, and so named, by the position of this tray where it was loaded.
+  claim every home, egg in @eggs { @view.loaded.has(home) and egg.history[0].seen_at == home }
 
 spec fn is_filled(layout: [List<Bool>], place: Place) -> Bool {
   1 <= place.row <= layout.size
@@ -24,19 +27,28 @@ spec fn is_filled(layout: [List<Bool>], place: Place) -> Bool {
     and layout[place.row - 1][place.position - 1]
 }
 
+pub spec fn can_load(layout: [List<Bool>]) -> Bool {
+  layout.any(row => row.has(true)) and layout.all(row => row.size == layout[0].size)
+}
+
+// Says whether the tray looks like `layout`, with a new egg in each filled position. That egg is
+// named for its place, and its history is just its loading.
+pub spec fn Tray.is_newly_loaded(self, layout: [List<Bool>], stamp: Stamp) -> Bool {
+  @view.shape().rows == layout.size
+    and layout.all(row => row.size == @view.shape().positions)
+    and @eggs.size == layout.sum(row => row.count(has_egg => has_egg))
+    and every place: Place {
+      @eggs.has(place) == is_filled(layout, place) and @egg_at(place) == @eggs.get(place)
+    }
+    and every home, egg in @eggs {
+      egg.history == [Event { action: :loaded, stamp, seen_at: home }]
+    }
+}
+
 // `layout` has a list for each row, which says whether each position holds an egg.
 pub fn Tray.load(layout: [List<Bool>], stamp: Stamp) -> Tray {
-  claim succeeds
-    == (layout.any(row => row.has(true)) and layout.all(row => row.size == layout[0].size))
-  claim if succeeds {
-    result.eggs.size == layout.sum(row => row.count(has_egg => has_egg))
-  }
-
-  claim if succeeds {
-    every place: Place {
-      (result.egg_at(place) is not none) == is_filled(layout, place)
-    }
-  }
+  claim succeeds == can_load(layout)
+  claim if succeeds { result.is_newly_loaded(layout, stamp) }
 
   if not layout.any(row => row.has(true)) { fail Refusal.no_eggs }
   shape = Shape { rows: layout.size, positions: layout[0].size }
@@ -67,6 +79,18 @@ pub fn Tray.load(layout: [List<Bool>], stamp: Stamp) -> Tray {
 // removed.
 spec fn Tray.egg_at(self, place: Place) -> Egg? {
   if @view.shape().has(place) { @eggs.get(@view.home(place)) } else { none }
+}
+
+// With this, what's claimed of the places in view covers all of a tray's eggs.
+pub proof fn every_egg_is_in_view(tray: Tray, home: Place) {
+  require tray.eggs.has(home)
+  claim any seen: Place {
+    tray.view.shape().has(seen)
+      and tray.view.home(seen) == home
+      and tray.egg_at(seen) == tray.eggs[home]
+  }
+
+  no_position_is_hidden(tray.view, home)
 }
 
 pub fn Tray.turn(edit self, turn: Turn) {

@@ -21,7 +21,7 @@ pub table Turn | clockwise_quarters: Int {
 
 type Quarters = Int where 0 <= it <= 3
 
-pub type View { loaded: Shape, clockwise_quarters: Quarters }
+pub type View { pub readonly loaded: Shape, clockwise_quarters: Quarters }
 
 pub fn View.new(shape: Shape) -> View {
   claim result.shape() == shape
@@ -88,4 +88,21 @@ pub fn View.turned(self, turn: Turn) -> View {
 pub proof fn places_stay_apart(view: View, a: Place, b: Place) {
   require view.shape().has(a), view.shape().has(b), a != b
   claim view.home(a) != view.home(b)
+}
+
+// However the tray faces, each of its positions is seen somewhere.
+pub proof fn no_position_is_hidden(view: View, home: Place) {
+  require view.loaded.has(home)
+  claim any seen: Place { view.shape().has(seen) and view.home(seen) == home }
+
+  from_front = view.loaded.rows + 1 - home.row
+  from_right = view.loaded.positions + 1 - home.position
+  place = match view.clockwise_quarters {
+    0 => home
+    1 => Place { row: home.position, position: from_front }
+    2 => Place { row: from_front, position: from_right }
+    else => Place { row: from_right, position: home.row }
+  }
+
+  prove view.shape().has(place) and view.home(place) == home
 }
