@@ -2,7 +2,7 @@
 import time
 import ./egg { Stamp }
 import ./notation { Entry }
-import ./tray { Tray }
+import ./tray { Tray, can_load }
 
 pub type Rejection =
   | earlier_date(latest: time.Date)
@@ -13,7 +13,11 @@ pub type Rejection =
 // The trays are in the order of their loading.
 pub type Incubator { pub readonly trays: Map<Text, Tray>, today: time.Date? }
 
-pub fn Incubator.new() -> Incubator { Incubator { trays: Map(), today: none } }
+pub fn Incubator.new() -> Incubator {
+  claim result.trays.is_empty() and result.today is none
+
+  Incubator { trays: Map(), today: none }
+}
 
 spec fn is_about(entry: Entry, name: Text) -> Bool {
   match entry {
@@ -22,8 +26,43 @@ spec fn is_about(entry: Entry, name: Text) -> Bool {
   }
 }
 
+pub spec fn Incubator.allows(self, entry: Entry) -> Bool {
+  match entry {
+    :date(date) => not (@today is some(latest) and date < latest)
+    :load(name, layout) => not @trays.has(name) and can_load(layout)
+    :turn(name, _) => @trays.has(name)
+    :row(name, row, codes) => @trays.get(name) is some(named) and named.can_write(row, codes)
+  }
+}
+
+// Says whether the entry has taken effect since `before`, under its line and the latest date.
+pub spec fn Incubator.is_after(self, before: Incubator, entry: Entry, line: Int) -> Bool {
+  stamp = Stamp { line, date: before.today }
+  match entry {
+    :date(date) => @today == date
+    :load(name, layout) => @trays.get(name) is some(now) and now.is_newly_loaded(layout, stamp)
+    :turn(name, turn) => before.trays.get(name) is some(was)
+      and @trays.get(name) is some(now)
+      and now.is_after_turn(was, turn)
+    :row(name, row, codes) => before.trays.get(name) is some(was)
+      and @trays.get(name) is some(now)
+      and now.is_after_row(was, row, codes, stamp)
+  }
+}
+
 pub fn Incubator.apply(edit self, entry: Entry, line: Int) {
-  claim if fails { self == old self }
+  claim succeeds == (old self).allows(entry)
+  claim if succeeds { @is_after(old self, entry, line) }
+  claim if fails { identical(self, old self) }
+
+  // Nothing else changes: not the date, the trays' order, or any other tray.
+  claim entry is :date(_) or @today == old @today
+  claim if succeeds and entry is :load(name, _) {
+    @trays.keys() == (old @trays).keys() + [name]
+  } else {
+    @trays.keys() == (old @trays).keys()
+  }
+
   claim every name: Text {
     is_about(entry, name) or @trays.get(name) == (old @trays).get(name)
   }
@@ -31,6 +70,12 @@ pub fn Incubator.apply(edit self, entry: Entry, line: Int) {
   // Once a tray is loaded, no entry adds an egg to it or loses one.
   claim every name, before in old @trays {
     @trays.get(name) is some(after) and after.eggs.keys() == before.eggs.keys()
+  }
+
+  // Nothing that was written about an egg is ever lost or rewritten, or recorded twice.
+  claim every name, before in old @trays {
+    @trays.get(name) is some(after)
+      and after.keeps_histories(before, Stamp { line, date: old @today })
   }
 
   stamp = Stamp { line, date: @today }

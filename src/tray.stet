@@ -93,11 +93,19 @@ pub proof fn every_egg_is_in_view(tray: Tray, home: Place) {
   no_position_is_hidden(tray.view, home)
 }
 
+// Says whether this is `before` as it's seen after the turn, with the same eggs.
+pub spec fn Tray.is_after_turn(self, before: Tray, turn: Turn) -> Bool {
+  shape = before.view.shape()
+  sideways = Shape { rows: shape.positions, positions: shape.rows }
+  identical(@eggs, before.eggs)
+    and @view.shape() == (if turn is :half { shape } else { sideways })
+    and every from: Place, to: Place {
+      if carries(turn, shape, from, to) { @egg_at(to) == before.egg_at(from) }
+    }
+}
+
 pub fn Tray.turn(edit self, turn: Turn) {
-  claim identical(@eggs, old @eggs)
-  claim every from: Place, to: Place {
-    if carries(turn, (old @view).shape(), from, to) { @egg_at(to) == (old self).egg_at(from) }
-  }
+  claim @is_after_turn(old self, turn)
 
   @view = @view.turned(turn)
 }
@@ -131,33 +139,45 @@ spec fn gained(before: Egg?, after: Egg?, event: Event) -> Bool {
   before is some(was) and after is some(egg) and egg.history == was.history + [event]
 }
 
-// Records one code for each position of a row, as the tray faces now.
-pub fn Tray.write_row(edit self, row: Int, codes: [Code], stamp: Stamp) {
-  // A row is accepted exactly when all of it is possible, and a refused one changes nothing.
-  claim succeeds
-    == (1 <= row <= @view.shape().rows
-      and codes.size == @view.shape().positions
-      and every index in 0..codes.size {
-        is_possible(codes[index], (old self).egg_at(Place { row, position: index + 1 }))
-      })
+// Says whether the row fits the tray as it faces now, and every code in it is possible.
+pub spec fn Tray.can_write(self, row: Int, codes: [Code]) -> Bool {
+  1 <= row <= @view.shape().rows
+    and codes.size == @view.shape().positions
+    and every index in 0..codes.size {
+      is_possible(codes[index], @egg_at(Place { row, position: index + 1 }))
+    }
+}
 
-  claim if fails { identical(self, old self) }
-
-  // No egg moves, appears or disappears.
-  claim @view == old @view and @eggs.keys() == (old @eggs).keys()
-
-  // Each entry lands on the egg that's seen at its place, and every other egg is left alone.
-  claim if succeeds {
-    every place: Place {
-      if @view.shape().has(place) {
-        if place.row == row and codes[place.position - 1] is :entry(action) {
-          gained((old self).egg_at(place), @egg_at(place), Event { action, stamp, seen_at: place })
-        } else {
-          @egg_at(place) == (old self).egg_at(place)
-        }
+// Says whether this is `before` with each entry added to the egg that's seen at its place. Every
+// other egg is left alone, and none moves, appears or disappears.
+pub spec fn Tray.is_after_row(self, before: Tray, row: Int, codes: [Code], stamp: Stamp) -> Bool {
+  @view == before.view and @eggs.keys() == before.eggs.keys() and every place: Place {
+    if @view.shape().has(place) {
+      if place.row == row and codes.get(place.position - 1) is some(:entry(action)) {
+        gained(before.egg_at(place), @egg_at(place), Event { action, stamp, seen_at: place })
+      } else {
+        @egg_at(place) == before.egg_at(place)
       }
     }
   }
+}
+
+// Says whether `after` has all of `before`'s history, and at most one more entry, with this stamp.
+spec fn continues(before: Egg, after: Egg?, stamp: Stamp) -> Bool {
+  after is some(egg) and (egg == before or gained(before, egg, Event { ..egg.latest(), stamp }))
+}
+
+// This goes by the eggs' names, so it doesn't depend on where they're seen.
+pub spec fn Tray.keeps_histories(self, before: Tray, stamp: Stamp) -> Bool {
+  every home, was in before.eggs { continues(was, @eggs.get(home), stamp) }
+}
+
+// Records one code for each position of a row, as the tray faces now.
+pub fn Tray.write_row(edit self, row: Int, codes: [Code], stamp: Stamp) {
+  claim succeeds == (old self).can_write(row, codes)
+  claim if fails { identical(self, old self) }
+  claim if succeeds { @is_after_row(old self, row, codes, stamp) }
+  claim @keeps_histories(old self, stamp)
 
   shape = @view.shape()
   if not (1 <= row <= shape.rows) { fail Refusal.no_such_row(shape) }
@@ -188,5 +208,16 @@ pub fn Tray.write_row(edit self, row: Int, codes: [Code], stamp: Stamp) {
     seen_at = Place { row, position: index + 1 }
     edit egg = @eggs.get(@view.home(seen_at)) else panic("an entry with no conflict has an egg")
     egg.record(Event { action, stamp, seen_at })
+  }
+
+  proof a_row_keeps_histories(old self, self, row, codes, stamp)
+}
+
+proof fn a_row_keeps_histories(before: Tray, after: Tray, row: Int, codes: [Code], stamp: Stamp) {
+  require after.is_after_row(before, row, codes, stamp)
+  claim after.keeps_histories(before, stamp)
+
+  prove every home, was in before.eggs { continues(was, after.eggs.get(home), stamp) } by {
+    every_egg_is_in_view(before, home)
   }
 }
