@@ -57,6 +57,12 @@ pub fn Egg.is_in_tray(self) -> Bool {
   @latest().action is not :removed
 }
 
+// Going by the latest entry alone refuses just what the whole history rules out, and nothing more.
+pub proof fn only_contradictions_are_refused(egg: Egg, next: Action) {
+  claim may_follow(egg.latest().action, next)
+    == every event in egg.history { not contradicts(event.action, next) }
+}
+
 pub fn Egg.record(edit self, event: Event) {
   proved require may_follow(@latest().action, event.action)
   claim @history == old @history + [event]
