@@ -27,12 +27,41 @@ Options is cli.Cli { log as "LOG" }
 
 // Applies a line, or else says why it's refused.
 fn apply_line(edit incubator: Incubator, line: [u8], number: Int) -> Text? {
+  claim if notation.parse_line(line) returns parsed {
+    if parsed is some(entry) {
+      (result is none) == (old incubator).allows(entry)
+        and (result is not none or incubator.is_after(old incubator, entry, number))
+    } else {
+      result is none and identical(incubator, old incubator)
+    }
+  } else {
+    result is not none
+  }
+
+  claim if result is not none { identical(incubator, old incubator) }
+
+  // No other entry is applied, so this one's claims about the other trays hold for the line.
+  claim Incubator.apply.calls.size <= 1
+  claim every Incubator.apply(applied, _, _) returned _ { identical(incubator, applied) }
+
   parsed = notation.parse_line(line) catch e { return messages.unreadable(e) }
   incubator.apply(try parsed, number) catch e { return messages.rejection(e) }
   none
 }
 
 fn main() -> u8 {
+  // A log with a refused line never gets a report, or exit code 0.
+  claim before report.write(_, _) {
+    every apply_line(_, _, _) returned reason { reason is none }
+  }
+
+  claim if result == 0 {
+    every apply_line(_, _, _) returned reason { reason is none }
+  }
+
+  // Lines are numbered in the order of their reading, from 1.
+  claim before apply_line(_, _, line_number) { line_number == apply_line.calls.size + 1 }
+
   options = cli.read<Options>("hatch") catch e { return cli.report(e) }
   var incubator = Incubator(), number = 0, refused = 0
   io.reader_or_stdin(options.log?.path()).each_line(system.no_limit, line => {
