@@ -13,15 +13,37 @@ table Mark   | code: Str {
   empty      | "."
 }
 
-type Side = Int where 1 <= it <= 4
+// There are few names, so that steps often share one. Two of them differ only in case.
+table Name | word: Str {
+  upper    | "A"
+  lower    | "a"
+  number   | "7"
+  keyword  | "turn"
+}
+
+table Direction | quarters: Int {
+  cw            | 1
+  half          | 2
+  ccw           | 3
+}
+
+const max_side = 12  // This is enough for rows and positions with two digits.
+
+type Side = Int where 1 <= it <= max_side
+
+// The bits of each row's number in `gaps` say which of its positions have no egg.
+type Layout { rows: Side, positions: Side, gaps: [u16; max_side] }
 
 // A row has a mark for each position. With `is_careful`, the keeper only writes the possible ones.
-type Step = cw | ccw | half | write(row: Side, marks: [Mark; 4], is_careful: Bool)
+type Step =
+  | load(Name, Layout)
+  | turn(Name, Direction)
+  | write(Name, row: Side, marks: [Mark; max_side], is_careful: Bool)
 
 type ModelEgg { name: Text, marks: List<Mark>, history: List<Text> }
 
 // The grid holds indexes into `eggs`.
-type Model { grid: List<List<Int?>>, eggs: List<ModelEgg> }
+type ModelTray { grid: List<List<Int?>>, eggs: List<ModelEgg> }
 
 fn ModelEgg.outcome(self) -> Text {
   outcomes: List<Mark> = [:hatched, :infertile, :dead, :removed]
@@ -33,12 +55,12 @@ fn ModelEgg.outcome(self) -> Text {
 }
 
 // Each new row is an old column, read from front to back.
-fn Model.turn_clockwise(edit self) {
+fn ModelTray.turn_clockwise(edit self) {
   grid = copy @grid
   @grid = List.filled_by(grid[0].size, column => grid.reversed().map(row => row[column]))
 }
 
-fn Model.allows(self, cell: Int?, mark: Mark) -> Bool {
+fn ModelTray.allows(self, cell: Int?, mark: Mark) -> Bool {
   index = cell else return mark is :empty
   if mark is :empty { return false }
   if mark is :unchecked | :removed { return true }
@@ -48,7 +70,13 @@ fn Model.allows(self, cell: Int?, mark: Mark) -> Bool {
 }
 
 // Returns the row's codes, and whether they were possible.
-fn Model.write(edit self, row: Int, wanted: [Mark], is_careful: Bool, line: Int) -> (Text, Bool) {
+fn ModelTray.write(
+  edit self,
+  row: Int,
+  wanted: [Mark],
+  is_careful: Bool,
+  line: Int,
+) -> (Text, Bool) {
   cells = copy @grid[row]
   var marks = List<Mark>(), is_possible = true
   for at, cell in cells {
@@ -77,84 +105,139 @@ fn history_line(action: Str, row: Int, at: Int, line: Int) -> Text {
   "no date {action} row {row + 1}, position {at + 1} (line {line})"
 }
 
-// The first position always has an egg, and the bits of `gaps` say which others don't.
-fn load(rows: Int, positions: Int, gaps: u16) -> Model {
-  var model = Model { grid: [], eggs: [] }
-  for row in 0..rows {
-    model.grid.push([])
-    for at in 0..positions {
-      if row + at > 0 and (Int(gaps) >> (row * 4 + at)) % 2 == 1 {
-        model.grid[row].push(none)
+fn ModelTray.new(layout: Layout, line: Int) -> ModelTray {
+  var tray = ModelTray { grid: [], eggs: [] }
+  for row in 0..layout.rows {
+    tray.grid.push([])
+    for at in 0..layout.positions {
+      if (Int(layout.gaps[row]) >> at) % 2 == 1 {
+        tray.grid[row].push(none)
         continue
       }
 
-      model.grid[row].push(model.eggs.size)
-      history: List<Text> = [history_line("loaded", row, at, 1)]
-      model.eggs.push(ModelEgg { name: "{row + 1}.{at + 1}", marks: [], history })
+      tray.grid[row].push(tray.eggs.size)
+      history: List<Text> = [history_line("loaded", row, at, line)]
+      tray.eggs.push(ModelEgg { name: "{row + 1}.{at + 1}", marks: [], history })
     }
   }
 
-  model
+  tray
+}
+
+// An impossible line changes no tray.
+type Line { text: Text, is_possible: Bool }
+
+// The keeper handles the trays, and writes a line for each step.
+type Keeper { trays: Map<Name, ModelTray> = Map(), log: List<Line> = [] }
+
+fn Keeper.take_step(edit self, step: Step) {
+  line = match step {
+    :load(name, layout) => @load(name, layout)
+    :turn(name, direction) => @turn(name, direction)
+    :write(name, row, marks, is_careful) => @write(name, row, marks, is_careful)
+  }
+
+  @log.push(line)
+}
+
+fn Keeper.load(edit self, name: Name, layout: Layout) -> Line {
+  tray = ModelTray(layout, @log.size + 1)
+  rows = tray.grid.map(row => row.map(cell => if cell is none { "." } else { "o" }).join(""))
+  is_possible = not @trays.has(name) and not tray.eggs.is_empty()
+  if is_possible { @trays[name] = tray }
+  Line { text: "{name.word} load {rows.join(" ")}", is_possible }
+}
+
+fn Keeper.turn(edit self, name: Name, direction: Direction) -> Line {
+  if edit @trays.get(name) is some(tray) {
+    for _ in 0..direction.quarters { tray.turn_clockwise() }
+  }
+
+  Line { text: "{name.word} turn {direction.name}", is_possible: @trays.has(name) }
+}
+
+fn Keeper.write(edit self, name: Name, row: Side, marks: [Mark], is_careful: Bool) -> Line {
+  line = @log.size + 1
+  edit tray = @trays.get(name) else return Line { text: "{name.word} {row} d", is_possible: false }
+  index = row % tray.grid.size
+  (codes, is_possible) = tray.write(index, marks, is_careful, line)
+  Line { text: "{name.word} {index + 1} {codes}", is_possible }
+}
+
+fn totals_line(name: Str, eggs: [ModelEgg]) -> Text {
+  counts = ["hatched", "infertile", "dead", "removed", "incubating"].map(
+    outcome => eggs.count(egg => egg.outcome() == outcome)
+  )
+  columns = counts.map(count => "{count}").join(" ")
+  "{name} {eggs.size} {columns} {100 * counts[0] / eggs.size}%"
 }
 
 // The report's lines, with single spaces between their words.
-fn Model.report(self) -> List<Text> {
-  var lines: List<Text> = ["Tray A"]
-  for egg in @eggs { lines += ["Egg {egg.name}: {egg.outcome()}"] + egg.history }
-  counts = ["hatched", "infertile", "dead", "removed", "incubating"].map(
-    outcome => @eggs.count(egg => egg.outcome() == outcome)
-  )
-  columns = counts.map(count => "{count}").join(" ")
-  lines.push("")
+fn Keeper.report(self) -> List<Text> {
+  if @trays.is_empty() { return ["No trays are loaded."] }
+
+  var lines = List<Text>(), all_eggs = List<ModelEgg>()
+  for name, tray in @trays {
+    lines.push("Tray {name.word}")
+    for egg in tray.eggs { lines += ["Egg {egg.name}: {egg.outcome()}"] + egg.history }
+    lines.push("")
+    all_eggs.extend(tray.eggs)
+  }
+
   lines.push("Tray Loaded Hatched Infertile Dead Removed Incubating Hatch rate")
-  lines.push("A {@eggs.size} {columns} {100 * counts[0] / @eggs.size}%")
+  for name, tray in @trays { lines.push(totals_line(name.word, tray.eggs)) }
+  if @trays.size > 1 { lines.push(totals_line("All trays", all_eggs)) }
   lines
 }
 
-test "the command agrees with a tray that's really turned" (
-  rows: Side,
-  positions: Side,
-  gaps: u16,
-  steps: List<Step>,
-) with scenarios {
-  var model = load(rows, positions, gaps), impossible = List<Text>()
-  layout = model.grid.map(row => row.map(cell => if cell is none { "." } else { "o" }).join(""))
-  var log: List<Text> = ["A load {layout.join(" ")}"]
-  var corrected_log = copy log
-  for step in steps {
-    line = log.size + 1
-    (text, is_possible) = match step {
-      :write(row, marks, is_careful) => {
-        index = row % model.grid.size
-        (codes, fits) = model.write(index, marks, is_careful, line)
-        ("A {index + 1} {codes}", fits)
-      }
-      else => {
-        (name, quarters) = match step {
-          :cw => ("cw", 1)
-          :half => ("half", 2)
-          else => ("ccw", 3)
-        }
-
-        for _ in 0..quarters { model.turn_clockwise() }
-        ("A turn {name}", true)
-      }
-    }
-
-    log.push(text)
-    corrected_log.push(if is_possible { text } else { "# {text}" })
-    if not is_possible { impossible.push(" line {line}") }
+// The command has to refuse just the impossible lines. Once those are made comments, it has to
+// print the model's report.
+fn expect_agreement(steps: [Step]) {
+  var keeper = Keeper {}, impossible = List<Text>()
+  for step in steps { keeper.take_step(step) }
+  for index, line in keeper.log {
+    if not line.is_possible { impossible.push(" line {index + 1}") }
   }
 
+  log = keeper.log.map(line => line.text)
+  corrected_log = keeper.log.map(line => if line.is_possible { line.text } else { "# {line.text}" })
   scenarios.run(main.main, autostart: false, () => {
     ran = run_command("", input: log.join("\n"))
     expect ran.exit_code == if impossible.is_empty() { 0 } else { 1 }
+    expect impossible.is_empty() or ran.stdout == ""
     expect ran.stderr.lines()
         .filter(line => line.starts_with("hatch: line "))
         .map(line => "{line.split(':').list()[1]}")
       == impossible
 
     corrected = run_command("", input: corrected_log.join("\n"))
-    expect corrected.stdout.lines().map(line => line.words().list().join(" ")) == model.report()
+    expect corrected.exit_code == 0 and corrected.stderr == ""
+    expect corrected.stdout.lines().map(line => line.words().list().join(" ")) == keeper.report()
   })
+}
+
+// In a small tray, the same egg is written about again and again.
+type SmallLayout = Layout where it.rows <= 4 and it.positions <= 4
+
+test "the command agrees with a tray that's really turned" (layout: SmallLayout, steps: List<Step>)
+    with scenarios {
+  var on_one_tray: List<Step> = [:load(:upper, layout)]
+  for step in steps {
+    on_one_tray.push(match step {
+      :turn(_, direction) => :turn(:upper, direction)
+      :write(_, row, marks, is_careful) => :write(:upper, row, marks, is_careful)
+      else => step
+    })
+  }
+
+  expect_agreement(on_one_tray)
+}
+
+test "the command agrees on several trays, with their lines interleaved" (
+  first: Layout,
+  second: Layout,
+  steps: List<Step>,
+) with scenarios {
+  loads: List<Step> = [:load(:lower, first), :load(:upper, second)]
+  expect_agreement(loads + steps)
 }
