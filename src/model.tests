@@ -1,5 +1,6 @@
 // Compares the command with a model that really moves its eggs around, one quarter turn at a time.
 // The model shares no code with the program.
+import random
 import server/scenarios { run_command }
 import ./main
 
@@ -34,11 +35,39 @@ type Side = Int where 1 <= it <= max_side
 // The bits of each row's number in `gaps` say which of its positions have no egg.
 type Layout { rows: Side, positions: Side, gaps: [u16; max_side] }
 
+// These are in order, and cross the end of a year, a month and a leap day.
+const dates: List<Text> = [
+  "0001-01-01", "2026-12-31", "2027-01-01", "2027-02-28", "2027-03-01", "2027-03-02", "2027-10-01",
+  "2028-02-29", "9999-12-31",
+]
+
+type Day = Int where 0 <= it < dates.size
+
+// These lines are about no egg, but they all count when lines are numbered.
+table Noise     | text: Str              | is_possible: Bool {
+  blank         | ""                     | true
+  spaces        | " \t"                  | true
+  comment       | "# A turn cw"          | true
+  bad_turn      | "A turn left"          | false
+  bad_date      | "2027-02-29"           | false
+  date_and_more | "2027-03-01 A turn cw" | false
+  uneven_load   | "7 load oo o"          | false
+}
+
+// These are ways to spoil a row that's otherwise right.
+type Slip = row_zero | row_past_front | code_missing | code_extra
+
 // A row has a mark for each position. With `is_careful`, the keeper only writes the possible ones.
 type Step =
   | load(Name, Layout)
   | turn(Name, Direction)
   | write(Name, row: Side, marks: [Mark; max_side], is_careful: Bool)
+  | miswrite(Name, Slip)
+  | date(Day)
+  | noise(Noise)
+
+// When a line was written.
+type When { date: Text, line: Int }
 
 type ModelEgg { name: Text, marks: List<Mark>, history: List<Text> }
 
@@ -75,7 +104,7 @@ fn ModelTray.write(
   row: Int,
   wanted: [Mark],
   is_careful: Bool,
-  line: Int,
+  when: When,
 ) -> (Text, Bool) {
   cells = copy @grid[row]
   var marks = List<Mark>(), is_possible = true
@@ -93,7 +122,7 @@ fn ModelTray.write(
   for at, mark in marks {
     if is_possible and mark is not :unchecked and cells[at] is some(index) {
       @eggs[index].marks.push(mark)
-      @eggs[index].history.push(history_line(mark.name, row, at, line))
+      @eggs[index].history.push(history_line(mark.name, row, at, when))
       if mark is :removed { @grid[row][at] = none }
     }
   }
@@ -101,11 +130,11 @@ fn ModelTray.write(
   (marks.map(mark => mark.code).join(""), is_possible)
 }
 
-fn history_line(action: Str, row: Int, at: Int, line: Int) -> Text {
-  "no date {action} row {row + 1}, position {at + 1} (line {line})"
+fn history_line(action: Str, row: Int, at: Int, when: When) -> Text {
+  "{when.date} {action} row {row + 1}, position {at + 1} (line {when.line})"
 }
 
-fn ModelTray.new(layout: Layout, line: Int) -> ModelTray {
+fn ModelTray.new(layout: Layout, when: When) -> ModelTray {
   var tray = ModelTray { grid: [], eggs: [] }
   for row in 0..layout.rows {
     tray.grid.push([])
@@ -116,7 +145,7 @@ fn ModelTray.new(layout: Layout, line: Int) -> ModelTray {
       }
 
       tray.grid[row].push(tray.eggs.size)
-      history: List<Text> = [history_line("loaded", row, at, line)]
+      history: List<Text> = [history_line("loaded", row, at, when)]
       tray.eggs.push(ModelEgg { name: "{row + 1}.{at + 1}", marks: [], history })
     }
   }
@@ -128,20 +157,27 @@ fn ModelTray.new(layout: Layout, line: Int) -> ModelTray {
 type Line { text: Text, is_possible: Bool }
 
 // The keeper handles the trays, and writes a line for each step.
-type Keeper { trays: Map<Name, ModelTray> = Map(), log: List<Line> = [] }
+type Keeper { trays: Map<Name, ModelTray> = Map(), today: Day? = none, log: List<Line> = [] }
+
+fn Keeper.now(self) -> When {
+  When { date: if @today is some(day) { dates[day] } else { "no date" }, line: @log.size + 1 }
+}
 
 fn Keeper.take_step(edit self, step: Step) {
   line = match step {
     :load(name, layout) => @load(name, layout)
     :turn(name, direction) => @turn(name, direction)
     :write(name, row, marks, is_careful) => @write(name, row, marks, is_careful)
+    :miswrite(name, slip) => @miswrite(name, slip)
+    :date(day) => @date(day)
+    :noise(noise) => Line { text: noise.text, is_possible: noise.is_possible }
   }
 
   @log.push(line)
 }
 
 fn Keeper.load(edit self, name: Name, layout: Layout) -> Line {
-  tray = ModelTray(layout, @log.size + 1)
+  tray = ModelTray(layout, @now())
   rows = tray.grid.map(row => row.map(cell => if cell is none { "." } else { "o" }).join(""))
   is_possible = not @trays.has(name) and not tray.eggs.is_empty()
   if is_possible { @trays[name] = tray }
@@ -157,11 +193,31 @@ fn Keeper.turn(edit self, name: Name, direction: Direction) -> Line {
 }
 
 fn Keeper.write(edit self, name: Name, row: Side, marks: [Mark], is_careful: Bool) -> Line {
-  line = @log.size + 1
+  when = @now()
   edit tray = @trays.get(name) else return Line { text: "{name.word} {row} d", is_possible: false }
   index = row % tray.grid.size
-  (codes, is_possible) = tray.write(index, marks, is_careful, line)
+  (codes, is_possible) = tray.write(index, marks, is_careful, when)
   Line { text: "{name.word} {index + 1} {codes}", is_possible }
+}
+
+fn Keeper.miswrite(self, name: Name, slip: Slip) -> Line {
+  tray = @trays.get(name) else return Line { text: "{name.word} 0 d", is_possible: false }
+  row = if slip is :row_past_front { tray.grid.size - 1 } else { 0 }
+  codes = tray.grid[row].map(cell => if cell is none { "." } else { "r" }).join("")
+  rest = match slip {
+    :row_zero => "0 {codes}"
+    :row_past_front => "{tray.grid.size + 1} {codes}"
+    :code_missing => "1 {codes[..codes.size - 1]}"
+    :code_extra => "1 {codes}."
+  }
+
+  Line { text: "{name.word} {rest}", is_possible: false }
+}
+
+fn Keeper.date(edit self, day: Day) -> Line {
+  is_possible = day >= (@today else 0)
+  if is_possible { @today = day }
+  Line { text: dates[day], is_possible }
 }
 
 fn totals_line(name: Str, eggs: [ModelEgg]) -> Text {
@@ -240,4 +296,45 @@ test "the command agrees on several trays, with their lines interleaved" (
 ) with scenarios {
   loads: List<Step> = [:load(:lower, first), :load(:upper, second)]
   expect_agreement(loads + steps)
+}
+
+fn one_of<T: Copy>(edit rng: random.Rng, items: [T]) -> T { items[rng.below(items.size)] }
+
+// Most positions go unchecked, so that eggs last through many turns. Dates stay close to `day`.
+fn likely_step(edit rng: random.Rng, day: Day) -> Step {
+  name = one_of(edit rng, Name.all)
+  match rng.below(20) {
+    0 | 1 => {
+      var gaps: [u16; max_side] = [0; max_side]
+      for edit row in gaps { row = u16.wrap(rng.next() & rng.next()) }
+      :load(name, Layout {
+        rows: rng.between(1, max_side),
+        positions: rng.between(1, max_side),
+        gaps,
+      })
+    }
+    2 => :date(rng.between(max(day - 1, 0), day))
+    3 => :noise(one_of(edit rng, Noise.all))
+    4 => :miswrite(name, one_of(edit rng, Slip.all))
+    5..=9 => :turn(name, one_of(edit rng, Direction.all))
+    else => {
+      var marks: [Mark; max_side] = [:unchecked; max_side]
+      for edit mark in marks {
+        if rng.chance(0.3) { mark = one_of(edit rng, Mark.all) }
+      }
+
+      :write(name, rng.between(1, max_side), marks, rng.chance(0.9))
+    }
+  }
+}
+
+// A drawn list of steps is seldom this long.
+test "the command agrees on a long season" (seed: u32) with scenarios {
+  length = 300
+  var rng = random.new(seed), steps = List<Step>()
+  for index in 0..length {
+    steps.push(likely_step(edit rng, index * dates.size / length))
+  }
+
+  expect_agreement(steps)
 }
