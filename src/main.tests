@@ -63,6 +63,18 @@ test "the totals count each egg once, whether or not it's still in its tray" wit
   })
 }
 
+test "the hatch rate is 100% only if every egg hatched" with scenarios {
+  log = "A load o\nA 1 h\nB load {"o".repeat(1000)}\nB 1 {"h".repeat(999)}r"
+  with_tool(() => {
+    rows = run_command("", input: log).stdout
+      .lines()
+      .last_items(3)
+      .map(row => row.words().list().join(" "))
+    expect rows
+      == ["A 1 1 0 0 0 0 100%", "B 1000 999 0 0 1 0 99%", "All trays 1001 1000 0 0 1 0 99%"]
+  })
+}
+
 const example_log: [u8] = embed "../examples/spring.log"
 
 test "the README's example" with scenarios {
@@ -110,6 +122,33 @@ test "an impossible entry is reported with its line and its reason" with scenari
       "2027-03-02\n2027-03-01",
       "dates can't go backward, and the log has reached 2027-03-02",
     )
+  })
+}
+
+test "a line that can't be read is reported with its reason" with scenarios {
+  with_tool(() => {
+    expect_refusal(
+      "A",
+      "expected a date, 'TRAY load ROWS', 'TRAY turn DIRECTION' or 'TRAY ROW CODES'",
+    )
+    expect_refusal("2027-02-29", "expected a real date, written as YYYY-MM-DD")
+    expect_refusal("2027-03-01 A load o", "a date goes on a line of its own")
+    expect_refusal("A load o0", "'0' can't be loaded: write o for an egg, and . for a gap")
+    expect_refusal("A load o\nA turn CW", "a turn is cw, ccw or half")
+    expect_refusal("A load o\nA 1 H", "'H' isn't a code: the codes are d i x h r - and .")
+    expect_refusal("A load o # new\rA 1 h", "the line has a control character")
+    expect run_command("", input: ['A', 0xff]).stderr.lines().first()
+      == "hatch: line 1: the line isn't UTF-8"
+  })
+}
+
+test "a line with several mistakes is reported once, for the first" with scenarios {
+  with_tool(() => {
+    expect_refusal(
+      "A load o..\nA 1 dhx",
+      "tray A, row 1, position 2 is marked hatched, but no egg was loaded there",
+    )
+    expect_refusal("A load ooo\nA 1 dqz", "'q' isn't a code: the codes are d i x h r - and .")
   })
 }
 
