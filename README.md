@@ -83,18 +83,35 @@ written.
 
 ## What's proved and what's tested
 
-Proved, for trays of any size:
+Proved, for any number of trays of any size:
 
-- After any turn, each egg is found where turning a real tray would have carried it.
-- A row's entries are added to the histories of the eggs that are seen at those positions. No other
-  egg changes or moves, in that tray or another, even when the entries are removals.
-- Loading makes one egg for each filled position, and no later entry adds or loses one. A tray's
-  five counts add up to its eggs, and each egg is in the count that its history calls for.
-- A row with an egg in an empty position, a gap where there's an egg, or the wrong length is
-  refused, and a refused entry changes nothing. No history goes on after a removal, or holds one of
-  the contradictions above.
+- **Loading** makes one egg for each filled position. The egg is named for that position for good,
+  and its history is just its loading. No later entry adds an egg to the tray or loses one.
+- **A turn** reaches the tray that it names, and each egg is then found where turning a real tray
+  would have carried it. However a tray faces, each of its eggs belongs to exactly one position.
+- **A row's** entries reach the tray that it names. They're added to the histories of the eggs that
+  are seen at those positions, with the line's number and the latest date. No other egg changes or
+  moves, in that tray or another, even when the entries are removals, and no history is rewritten.
+- **An entry is refused exactly when it's impossible,** and then it changes nothing. That means the
+  cases above, a date that goes backward, a tray that isn't loaded or is loaded again, and a load
+  with uneven rows or no eggs. No history goes on after a removal, or holds a contradiction.
+- **After a refused line,** including one that can't be read, the report is never started and the
+  exit code isn't 0.
+- **The totals** count each egg once, under the outcome that its history calls for, both for each
+  tray and for all trays together.
 
-Only tested: reading the notation, passing each line on to its tray, that every sensible order of
-marks is accepted, dates, line numbers and messages, and the printed report with its rates and its
-"All trays" row. The tests compare the whole command with a model that really moves its eggs, on
-generated logs, and run a log of 90,000 eggs and 400,000 turns.
+The proofs start from the entry that a line was read as, and stop at the histories and the counts.
+These are only tested:
+
+- splitting the log into lines, passing every one on, and reading the notation
+- printing each refusal, with its line number and the right reason
+- printing the report, with each number under its heading, and the hatch rates
+- the exit codes, including 3 on a full disk
+
+The tests compare the whole command with a model that really moves its eggs. Their generated logs
+interleave up to four trays of up to 12 by 12 with dates, comments and mistakes, and some are 300
+lines long. A script also runs a log of 90,000 eggs and 400,000 turns.
+
+It isn't proved that `hatch` never crashes. Where the compiler can't rule out an overflow, a
+position outside its tray or a missing egg, that's checked at run time, and would stop the command
+with exit code 101.
