@@ -188,9 +188,38 @@ pub fn Tray.write_row(edit self, row: Int, codes: [Code], stamp: Stamp) {
   }
 
   for index, code in codes {
+    // The entries so far have landed, and no other egg has changed.
+    invariant every place: Place {
+      if shape.has(place) {
+        if place.row == row
+            and place.position <= index
+            and codes[place.position - 1] is :entry(done) {
+          gained((old self).egg_at(place), @egg_at(place), Event {
+            action: done,
+            stamp,
+            seen_at: place,
+          })
+        } else {
+          @egg_at(place) == (old self).egg_at(place)
+        }
+      }
+    }
+
     :entry(action) = code else continue
     seen_at = Place { row, position: index + 1 }
     edit egg = @eggs.get(@view.home(seen_at)) else panic("an entry with no conflict has an egg")
     egg.record(Event { action, stamp, seen_at })
+  }
+
+  // What holds for each place holds for each egg, since every egg is in view.
+  proof a_row_keeps_histories(old self, self, row, codes, stamp)
+}
+
+proof fn a_row_keeps_histories(before: Tray, after: Tray, row: Int, codes: [Code], stamp: Stamp) {
+  require after.is_after_row(before, row, codes, stamp)
+  claim after.keeps_histories(before, stamp)
+
+  prove every home, was in before.eggs { continues(was, after.eggs.get(home), stamp) } by {
+    every_egg_is_in_view(before, home)
   }
 }
