@@ -125,6 +125,19 @@ test "an impossible entry is reported with its line and its reason" with scenari
   })
 }
 
+// As from `cat march.log april.log`, if an editor begins each file with a byte-order mark.
+test "a tray isn't loaded again by a log that's joined on" with scenarios {
+  stderr = """
+    hatch: line 3: tray A is already loaded: give a new batch a new name
+    hatch: 1 line refused, so there's no report
+
+    """
+  with_tool(() => {
+    expect run_command("", input: "\u{feff}A load oo\nA 1 dd\n\u{feff}A load oo\nA 1 hx\n")
+      == CommandResult { exit_code: 1, stderr }
+  })
+}
+
 test "a line that can't be read is reported with its reason" with scenarios {
   with_tool(() => {
     expect_refusal(
