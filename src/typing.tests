@@ -1,0 +1,67 @@
+// A log means what the keeper sees in it, whichever editor or keyboard it came from.
+import unicode
+import server/scenarios { CommandResult, run_command }
+import ./main
+
+// Picks a character that has a Unicode property. Each of the property's ranges is as likely.
+fn char_with(property: Str, pick: (u8, u16)) -> Char {
+  ranges = (unicode.property_ranges(property) else panic("the property exists")).chunks(2).list()
+  range = ranges[Int(pick.0) % ranges.size]
+  Char.of(u32(range[0] + Int(pick.1) % (range[1] - range[0] + 1))) else panic("it's a character")
+}
+
+// These are ways to type a name differently without changing how it looks.
+type Disguise =
+  | invisible_at(index: u8, pick: (u8, u16))
+  | space_before(pick: (u8, u16))
+  | space_after(pick: (u8, u16))
+  | separate_accents
+
+fn disguised(name: Str, disguises: [Disguise]) -> Text {
+  var chars = name.char_list(), before = "", after = ""
+  for disguise in disguises {
+    match disguise {
+      :invisible_at(index, pick) => {
+        char = char_with("Default_Ignorable_Code_Point", pick)
+
+        // The marks that reverse text do change how it looks, and are refused.
+        if not char.is_unsafe_to_print() { chars.insert(Int(index) % (chars.size + 1), char) }
+      }
+      :space_before(pick) => before.push_char(char_with("Space_Separator", pick))
+      :space_after(pick) => after.push_char(char_with("Space_Separator", pick))
+      :separate_accents => chars = unicode.nfd(chars.map(char => "{char}").join("")).char_list()
+    }
+  }
+
+  before + chars.map(char => "{char}").join("") + after
+}
+
+// Each line is split after its first word, which is all that gets disguised.
+const season: List<(Text, Text)> = [
+  ("2027-03-01", ""),
+  ("Hühner", " load oo"),
+  ("", "# a comment"),
+  ("A", " load o.o"),
+  ("Hühner", " turn half"),
+  ("", ""),
+  ("Hühner", " 1 hx"),
+  ("A", " 1 r.d"),
+]
+
+test "names that look the same are the same tray" (
+  disguises: [List<Disguise>; 9],
+  is_loaded_again: Bool,
+) with scenarios {
+  var lines = copy season, plain = "", typed = ""
+  if is_loaded_again { lines.push(("Hühner", " load oo")) }
+  for index, (first, rest) in lines {
+    plain.add("{first}{rest}\n")
+    typed.add("{disguised(first, disguises[index])}{rest}\n")
+  }
+
+  scenarios.run(main.main, autostart: false, () => {
+    expected = run_command("", input: plain)
+    expect expected.exit_code == if is_loaded_again { 1 } else { 0 }
+    expect run_command("", input: typed) == expected
+  })
+}
