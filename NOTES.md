@@ -23,7 +23,9 @@
 ## Other rules
 
 - A tray is loaded once, with at least one egg, and is never refilled. A new batch gets a new name.
-- Tray names are compared exactly, so `a` isn't `A`. Codes and keywords are in lower case.
+- Case matters in tray names, so `a` isn't `A`. Codes and keywords are in lower case.
+- Invisible characters, such as a byte-order mark or a joiner, are dropped from a name or a date, and
+  it doesn't matter how an accent was typed. Any kind of space separates words.
 - A row may be checked several times on one date, and rows that weren't checked are left out.
 - One line may both check eggs and remove others.
 - Nothing is assumed about how long incubation takes, so a hatch is accepted on any date.

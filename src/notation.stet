@@ -1,5 +1,6 @@
 // Reads one line of a log. README.md describes the notation.
 import time
+import unicode
 import ./tray { Code }
 import ./view { Turn }
 
@@ -30,24 +31,40 @@ pub fn parse_line(line: [u8]) -> Entry? {
     fail Unreadable.control_character
   }
 
-  words = text.words().list()
-  first = try words.first()
+  words = split_words(text)
+  first = as_seen(try words.first())
   if time.Date.parse(first) is some(date) {
     if words.size > 1 { fail Unreadable.date_not_alone }
     return :date(date)
   }
 
   match words {
-    [word] if word[0].is_digit() => fail Unreadable.bad_date
-    [tray, "load", ..] => :load(tray, words[2..].map(row => parse_layout_row(row)))
-    [tray, "turn", turn] => :turn(tray, Turn.from_name(turn) else fail Unreadable.bad_turn)
+    [_] if first[0].is_digit() => fail Unreadable.bad_date
+    [_, "load", ..] => :load(first, words[2..].map(row => parse_layout_row(row)))
+    [_, "turn", turn] => :turn(first, Turn.from_name(turn) else fail Unreadable.bad_turn)
     [_, "turn", ..] => fail Unreadable.bad_turn
-    [tray, number, codes] => {
+    [_, number, codes] => {
       row = number.parse_digits(10) else fail Unreadable.unknown_line
-      :row(tray, row, codes.char_list().map(char => parse_code(char)))
+      :row(first, row, codes.char_list().map(char => parse_code(char)))
     }
     else => fail Unreadable.unknown_line
   }
+}
+
+// A word that can't be seen isn't one. Joined logs can have a byte-order mark on any line.
+fn split_words(text: Str) -> List<Str> {
+  unicode.words(text).filter(word => not word.chars.all(char => unicode.is_default_ignorable(char)))
+}
+
+// Gives one spelling to words that differ only in invisible characters, or in how an accent was
+// typed. Otherwise entries could reach a tray that only looks like the one that was meant.
+fn as_seen(word: Str) -> Text {
+  var visible = ""
+  for char in word.chars {
+    if not unicode.is_default_ignorable(char) { visible.push_char(char) }
+  }
+
+  unicode.nfc(visible)
 }
 
 fn parse_layout_row(row: Str) -> List<Bool> {

@@ -27,6 +27,13 @@ test "a tray's name is any word but a date" {
   expect parse_line("2027-03-01 load o") fails :date_not_alone
 }
 
+test "only a line's first word may hide an invisible character" {
+  expect parse_line("\u{feff}A\u{a0}1\u{3000}h") == :row("A", 1, [:entry(:hatched)])
+  expect parse_line("A load o\u{200b}o") fails :bad_layout('\u{200b}')
+  expect parse_line("A 1 d\u{ad}d") fails :bad_code('\u{ad}')
+  expect parse_line(each("\u{200b} load o", "All\u{a0}trays load o")) fails :unknown_line
+}
+
 test "a line that can't be read is refused" {
   expect parse_line(['A', 0xff]) fails :not_utf8
   expect parse_line(each("# note\rA 1 h", "A\u{1b} load o")) fails :control_character
