@@ -138,6 +138,15 @@ test "a tray isn't loaded again by a log that's joined on" with scenarios {
   })
 }
 
+test "a tray that's named #2 isn't taken for a comment" with scenarios {
+  with_tool(() => {
+    expect_refusal(
+      "A load oo\n#2 load ooo",
+      "a tray's name can't have a #: if this is a comment, put a space after the #",
+    )
+  })
+}
+
 test "a line that can't be read is reported with its reason" with scenarios {
   with_tool(() => {
     expect_refusal(
