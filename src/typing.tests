@@ -65,3 +65,33 @@ test "names that look the same are the same tray" (
     expect run_command("", input: typed) == expected
   })
 }
+
+// Names are made of what means something elsewhere in the notation.
+table Piece | text: Str {
+  hash      | "#"
+  letter    | "A"
+  digit     | "2"
+  date      | "2027-03-01"
+  keyword   | "load"
+  dash      | "-"
+  dot       | "."
+  accented  | "é"
+}
+
+test "a tray is counted or refused, whatever its name" (first: Piece, rest: List<Piece>)
+    with scenarios {
+  pieces = [first] + rest
+  name = pieces.map(piece => piece.text).join("")
+  scenarios.run(main.main, autostart: false, () => {
+    ran = run_command("", input: "{name} load oo\n{name} 1 hx\n")
+    if pieces.all(piece => piece is :hash) {
+      // This is how a comment begins.
+      expect ran == CommandResult { stdout: "No trays are loaded.\n" }
+    } else if pieces.has(:hash) or name == Piece.date.text {
+      expect ran.exit_code == 1 and ran.stderr.starts_with("hatch: line 1: ")
+    } else {
+      expect ran.exit_code == 0
+      expect ran.stdout.words().list().last_items(8).join(" ") == "{name} 2 1 0 1 0 0 50%"
+    }
+  })
+}
