@@ -35,10 +35,10 @@ This is examples/spring.log:
 | Line | Meaning |
 |-|-|
 | `2027-03-01` | The date of the lines that follow. Dates are optional, and can't go backward. |
-| `A load oooo ooo.` | Loads tray A, with a word for each row: `o` is an egg and `.` a gap. A tray's name is any one word but a date. |
+| `A load oooo ooo.` | Loads tray A, with a word for each row: `o` is an egg and `.` a gap. A tray's name is one word that isn't a date and has no `#`. |
 | `A turn cw` | The tray was turned, seen from above: `cw` or `ccw` for a quarter turn, or `half`. A quarter turn makes 2 rows of 4 into 4 rows of 2. |
 | `A 1 ddid` | Row 1 as the tray faces now, with one code for every position, even an empty one. |
-| `# …` | A comment, to the end of the line. |
+| `# …` | A comment, to the end of the line. To comment out a load, put a space after the `#`. |
 
 Row 1 is the one farthest from you, and a row reads from left to right.
 

@@ -7,6 +7,7 @@ pub fn unreadable(reason: Unreadable) -> Text {
   match reason {
     :not_utf8 => "the line isn't UTF-8"
     :control_character => "the line has a control character"
+    :hash_in_name => "a tray's name can't have a #: if this is a comment, put a space after the #"
     :unknown_line => "expected a date, 'TRAY load ROWS', 'TRAY turn DIRECTION' or 'TRAY ROW CODES'"
     :bad_date => "expected a real date, written as YYYY-MM-DD"
     :date_not_alone => "a date goes on a line of its own"

@@ -13,6 +13,7 @@ pub type Entry =
 pub type Unreadable =
   | not_utf8
   | control_character
+  | hash_in_name
   | unknown_line
   | bad_date
   | date_not_alone
@@ -25,7 +26,8 @@ pub fn parse_line(line: [u8]) -> Entry? {
   // If a file's lines end in CR alone, a comment mustn't silently swallow all that follows it.
   if line.has('\r') { fail Unreadable.control_character }
 
-  (before_comment, _) = line.cut('#')
+  (before_comment, comment) = line.cut('#')
+  if comment is not none and has_hash_in_name(line.utf8_lossy()) { fail Unreadable.hash_in_name }
   text = before_comment.utf8() else fail Unreadable.not_utf8
   if text.char_list().any(char => char != '\t' and char.is_unsafe_to_print()) {
     fail Unreadable.control_character
@@ -49,6 +51,12 @@ pub fn parse_line(line: [u8]) -> Entry? {
     }
     else => fail Unreadable.unknown_line
   }
+}
+
+// If `#2 load oo` passed for a comment, so would every line about that tray.
+fn has_hash_in_name(line: Str) -> Bool {
+  [name, "load", ..] = split_words(line) else return false
+  name.has('#') and as_seen(name).chars.any(char => char != '#')
 }
 
 // A word that can't be seen isn't one. Joined logs can have a byte-order mark on any line.

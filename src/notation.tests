@@ -21,6 +21,14 @@ test "comments and spacing don't matter" {
   expect parse_line("  A\t1   h# at last") == :row("A", 1, [:entry(:hatched)])
 }
 
+test "a comment needs a space after its # only if it would read as a load" {
+  expect parse_line(
+    each("#note", "#A 1 h", "#2027-03-01", "# A load o", "## load day", "\u{feff}# load day")
+  ) is none
+  expect parse_line(each("#2 load o", "#A load O", "Tray#2 load o")) fails :hash_in_name
+  expect parse_line("2027-03-01#2 load o") fails :hash_in_name
+}
+
 test "a tray's name is any word but a date" {
   name = each("7", "load", "turn", "Hühner")
   expect parse_line("{name} load o") == :load(name, [[true]])
