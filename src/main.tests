@@ -147,6 +147,12 @@ test "a tray that's named #2 isn't taken for a comment" with scenarios {
   })
 }
 
+test "a comment doesn't swallow the turn after a line separator" with scenarios {
+  with_tool(() => {
+    expect_refusal("A load oo # set\u{2028}A turn half", "the line has a control character")
+  })
+}
+
 test "a line that can't be read is reported with its reason" with scenarios {
   with_tool(() => {
     expect_refusal(
