@@ -95,3 +95,27 @@ test "a tray is counted or refused, whatever its name" (first: Piece, rest: List
     }
   })
 }
+
+// This is any white space that doesn't just move along the line.
+fn starts_new_line(char: Char) -> Bool {
+  char.is_space() and char != '\t' and unicode.category(char).label != "Zs"
+}
+
+test "a comment hides the rest of its line, and never the next" (pick: (u8, u16), is_utf8: Bool)
+    with scenarios {
+  char = char_with(each("White_Space", "Control", "Letter", "Symbol"), pick)
+
+  // In Windows-1252, this byte is an ellipsis, and not a line break.
+  note: List<u8> = if is_utf8 { ['a'] } else { [0x85] }
+  log = concat(["A load oo #", note, "{char}A turn half\nA 1 hx\n"])
+  scenarios.run(main.main, autostart: false, () => {
+    ran = run_command("", input: log)
+    if char == '\n' {
+      expect ran == run_command("", input: "A load oo\nA turn half\nA 1 hx\n")
+    } else if starts_new_line(char) {
+      expect ran.exit_code == 1 and ran.stderr.starts_with("hatch: line 1: ")
+    } else {
+      expect ran == run_command("", input: "A load oo\nA 1 hx\n")
+    }
+  })
+}
