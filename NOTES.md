@@ -31,6 +31,7 @@
 - Nothing is assumed about how long incubation takes, so a hatch is accepted on any date.
 - Entries before the first date line are shown with "no date".
 - A line with several mistakes is reported once, for the first.
-- A log is UTF-8, apart from its comments, and its lines end in LF or CR LF. A lone CR is refused
-  anywhere, and other control characters, apart from tabs, are refused outside comments.
+- A log is UTF-8, apart from its comments, and its lines end in LF or CR LF. Any other line break,
+  such as a lone CR, a form feed or U+2028, is refused anywhere. Other control characters, apart
+  from tabs, are refused outside comments.
 - The totals have an "All trays" row if there's more than one tray. An empty log isn't an error.

@@ -23,11 +23,12 @@ pub type Unreadable =
 
 // Returns none for a line that's blank, or only a comment.
 pub fn parse_line(line: [u8]) -> Entry? {
-  // If a file's lines end in CR alone, a comment mustn't silently swallow all that follows it.
-  if line.has('\r') { fail Unreadable.control_character }
+  // A comment needn't be UTF-8, but it mustn't silently swallow what looks like an entry.
+  whole_line = line.utf8_lossy()
+  if whole_line.chars.any(char => is_line_break(char)) { fail Unreadable.control_character }
+  if has_hash_in_name(whole_line) { fail Unreadable.hash_in_name }
 
-  (before_comment, comment) = line.cut('#')
-  if comment is not none and has_hash_in_name(line.utf8_lossy()) { fail Unreadable.hash_in_name }
+  (before_comment, _) = line.cut('#')
   text = before_comment.utf8() else fail Unreadable.not_utf8
   if text.char_list().any(char => char != '\t' and char.is_unsafe_to_print()) {
     fail Unreadable.control_character
@@ -51,6 +52,11 @@ pub fn parse_line(line: [u8]) -> Entry? {
     }
     else => fail Unreadable.unknown_line
   }
+}
+
+// Only LF ends a line of the log, but an editor may show a new line after any of these.
+fn is_line_break(char: Char) -> Bool {
+  char is '\r' | '\u{b}' | '\u{c}' | '\u{85}' | '\u{2028}' | '\u{2029}'
 }
 
 // If `#2 load oo` passed for a comment, so would every line about that tray.
