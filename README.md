@@ -79,7 +79,7 @@ infertile egg that was seen developing. Each refused line is reported, and there
 
 Mend the first one first, since the later lines are read as if it weren't there. The exit code is 1
 for a refused line, 2 for a wrong option or a file that can't be read, and 3 if the report can't be
-written.
+written. A closed pipe, as with `| head`, ends the command quietly with 141.
 
 ## What's proved and what's tested
 
@@ -103,14 +103,17 @@ Proved, for any number of trays of any size:
 The proofs start from the entry that a line was read as, and stop at the histories and the counts.
 These are only tested:
 
-- splitting the log into lines, passing every one on, and reading the notation
+- splitting the log into lines, passing every one on, and keeping the trays from line to line
+- reading the notation, including what's a comment and which tray a name means
 - printing each refusal, with its line number and the right reason
-- printing the report, with each number under its heading, and the hatch rates
+- printing a report for every log with no refused line, with each egg's name, each number under its
+  heading, and the hatch rates
 - the exit codes, including 3 on a full disk
 
 The tests compare the whole command with a model that really moves its eggs. Their generated logs
 interleave up to four trays of up to 12 by 12 with dates, comments and mistakes, and some are 300
-lines long. A script also runs a log of 90,000 eggs and 400,000 turns.
+lines long. Other tests generate odd names and comments. A script also runs a log of 90,000 eggs and
+400,000 turns.
 
 It isn't proved that `hatch` never crashes. Where the compiler can't rule out an overflow, a
 position outside its tray or a missing egg, that's checked at run time, and would stop the command

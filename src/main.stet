@@ -1,7 +1,7 @@
 // hatch [LOG]
 //
 // Exits with 1 if any line is refused, with 2 for a wrong option or a log that can't be read, and
-// with 3 if the report can't be written.
+// with 3 if the report can't be written. A closed pipe ends it with 141.
 import cli
 import io
 import system
