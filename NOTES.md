@@ -2,34 +2,41 @@
 
 ## Open questions about the spec
 
-- **Which total gets an egg that was found infertile, dead or hatched, and then removed?** It can
-  only be counted once, so it keeps what was found. "Removed" counts the eggs that left the tray
-  while they might still have hatched.
-- **May a later check overrule an earlier one?** Candling can be wrong, but a contradiction is also
-  how a forgotten turn shows up. So infertile, dead and hatched are final, and an egg that was seen
-  developing can't become infertile. The keeper corrects the earlier line, which the message names.
-- **Does a hatch empty its position?** No. Only a removal does, so the egg is written as hatched
-  until its chick and shell are logged as removed.
-- **Should a name that only resembles a date be refused?** `2027-3-1 load oo` and
-  `2027-02-30 load oo` load a tray of that name, though the keeper may have meant a date and left
-  out the name. The eggs are still counted. Refusing them would rule out naming a batch by its day.
-- **Should a hatch be checked against the dates?** Nothing is assumed about how long incubation
-  takes, since that depends on the bird. So a hatch is accepted even on the day of loading.
-- **Should names from different alphabets be refused if they look alike?** A Latin `A` and a
-  Cyrillic `А` are two trays, so a keeper who switches keyboards could load both and mix them up.
+None.
 
 ## Rules that must always hold
 
 1. What I write about a position lands on the egg that I saw there, however often I've turned the
    tray.
 2. Taking eggs out of a row never changes which egg any of the others is.
-3. Every egg that I loaded is in the totals exactly once, even if it's removed or still incubating.
-4. An impossible entry is reported with its line, and never accepted, even in part.
+3. Every egg that I loaded is in the totals exactly once, under the tray where I loaded it, even if
+   it's moved, removed or still incubating.
+4. An impossible entry is reported with its line, and never accepted, even in part. So a refused
+   move changes neither tray.
 5. An egg's history has everything that I wrote about it, in order, and nothing else.
+6. A move never loses, copies or mixes up eggs: what I write about the new position lands on the egg
+   that I put there, however either tray is turned before or after.
 
 ## Other rules
 
-- A tray is loaded once, with at least one egg, and is never refilled. A new batch gets a new name.
+- An egg that was found infertile, dead or hatched keeps that outcome when it's removed. "Removed"
+  counts the eggs that were taken out while they might still have hatched.
+- A later check can't overrule an earlier one. Infertile, dead and hatched are final, and an egg
+  that was seen developing can't become infertile. The message names the earlier line.
+- A hatch doesn't empty its position. The egg is written as hatched until it's removed or moved.
+- A name that only resembles a date, such as `2027-3-1` or `2027-02-30`, is a tray's name.
+- A hatch isn't checked against the dates, so it's accepted even on the day of loading.
+- Names from different alphabets are different trays, even if they look alike, as a Latin `A` and a
+  Cyrillic `А` do.
+- A name is loaded or set up only once. A load has at least one egg, and a tray that's set up empty
+  has at least one position. After that, only a move puts an egg in a tray.
+- Any empty position can receive an egg. An egg may be moved whatever it was found to be, and
+  however often, and that changes neither its outcome nor what may be written about it.
+- `A to H` leaves H's own eggs where they are, and is refused if one of them is in the way.
+- A message about an egg that was loaded in another tray names that tray. One about a position that
+  was last emptied by a move gives that move's line.
+- A log whose trays were all set up empty is reported as having no trays loaded.
+- `#H empty ..` is a comment, though `#A load oo` is refused. No egg can be moved to a tray `#H`.
 - Case matters in tray names, so `a` isn't `A`. Codes and keywords are in lower case.
 - Invisible characters, such as a byte-order mark or a joiner, are dropped from a name or a date,
   and it doesn't matter how an accent was typed. Any kind of space separates words.
@@ -37,8 +44,9 @@
 - One line may both check eggs and remove others.
 - Entries before the first date line are shown with "no date".
 - A line with several mistakes is reported once: for the first thing that can't be read, or else for
-  the first that's impossible.
+  the first that's impossible. In a move, the left half comes first, then the right, and then the
+  numbers of `m`.
 - A log is UTF-8, apart from its comments, and its lines end in LF or CR LF. Any other line break,
   such as a lone CR, a form feed or U+2028, is refused anywhere. Other control characters, apart
   from tabs, are refused outside comments.
-- The totals have an "All trays" row if there's more than one tray. An empty log isn't an error.
+- The totals have an "All trays" row if more than one tray was loaded. An empty log isn't an error.
