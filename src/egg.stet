@@ -1,14 +1,14 @@
 // One egg: its history, what may happen to it next, and which total it's counted in.
 import time
-import ./view { Place }
+import ./view { Spot }
 
 pub type Action = loaded | developing | infertile | dead | hatched | removed
 
 // Where an entry stands in the log. It has no date if no date line comes before it.
 pub data Stamp { line: Int, date: time.Date? }
 
-// `seen_at` is the egg's place as the tray faced that day.
-pub data Event { action: Action, stamp: Stamp, seen_at: Place }
+// `seen_at` is where the egg was, as its tray faced that day.
+pub data Event { action: Action, stamp: Stamp, seen_at: Spot }
 
 pub type Outcome = hatched | infertile | dead | removed | incubating
 
@@ -43,11 +43,14 @@ pub type Egg { pub readonly history: List<Event> }
     }
   }
 
-pub fn Egg.new(stamp: Stamp, place: Place) -> Egg {
-  claim result.history == [Event { action: :loaded, stamp, seen_at: place }]
+pub fn Egg.new(stamp: Stamp, seen_at: Spot) -> Egg {
+  claim result.history == [Event { action: :loaded, stamp, seen_at }]
 
-  Egg { history: [Event { action: :loaded, stamp, seen_at: place }] }
+  Egg { history: [Event { action: :loaded, stamp, seen_at }] }
 }
+
+// This gives the egg its name, and the tray that it's counted under.
+pub fn Egg.loaded_at(self) -> Spot { @history[0].seen_at }
 
 pub fn Egg.latest(self) -> Event { @history[@history.size - 1] }
 

@@ -1,8 +1,10 @@
+import ./view { Place }
+
 type ImpossibleHistory {}
 
 fn egg_after(actions: [Action]) -> Egg {
   stamp = Stamp { line: 1, date: none }
-  seen_at = Place { row: 1, position: 1 }
+  seen_at = Spot { tray: Frozen.of("A"), place: Place { row: 1, position: 1 } }
   var egg = Egg(stamp, seen_at)
   for action in actions {
     if not may_follow(egg.latest().action, action) { fail ImpossibleHistory {} }

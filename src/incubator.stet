@@ -1,8 +1,8 @@
-// All the trays, as the log's entries leave them.
+// All the trays and eggs, as the log's entries leave them.
 import time
-import ./egg { Stamp }
+import ./egg { Egg, Stamp }
 import ./notation { Entry }
-import ./tray { Tray, can_load }
+import ./tray { Tray, can_load, keeps_histories }
 
 pub type Rejection =
   | earlier_date(latest: time.Date)
@@ -10,13 +10,28 @@ pub type Rejection =
   | not_loaded(tray: Text)
   | in_tray(tray: Text, refusal: tray.Refusal)
 
-// The trays are in the order of their loading.
-pub type Incubator { pub readonly trays: Map<Text, Tray>, today: time.Date? }
+// The trays and the eggs are in the order of their loading. An egg is kept after it's removed.
+pub type Incubator {
+  pub readonly trays: Map<Text, Tray>,
+  pub readonly eggs: List<Egg>,
+  today: time.Date?,
+}
+  claim every name, each in @trays {
+    each.name.value == name and each.refers_to(@eggs) and each.batch_end <= @eggs.size
+  }
+
+  // Each egg is in the batch of the tray where it was loaded, and in no other.
+  claim every each in @eggs { @trays.has(each.loaded_at().tray.value) }
+  claim every name, each in @trays {
+    every id in 0..@eggs.size {
+      (each.batch_start <= id < each.batch_end) == (@eggs[id].loaded_at().tray.value == name)
+    }
+  }
 
 pub fn Incubator.new() -> Incubator {
-  claim result.trays.is_empty() and result.today is none
+  claim result.trays.is_empty() and result.eggs.is_empty() and result.today is none
 
-  Incubator { trays: Map(), today: none }
+  Incubator { trays: Map(), eggs: [], today: none }
 }
 
 spec fn is_about(entry: Entry, name: Text) -> Bool {
@@ -31,7 +46,7 @@ pub spec fn Incubator.allows(self, entry: Entry) -> Bool {
     :date(date) => not (@today is some(latest) and date < latest)
     :load(name, layout) => not @trays.has(name) and can_load(layout)
     :turn(name, _) => @trays.has(name)
-    :row(name, row, codes) => @trays.get(name) is some(named) and named.can_write(row, codes)
+    :row(name, row, codes) => @trays.get(name) is some(named) and named.can_write(@eggs, row, codes)
   }
 }
 
@@ -40,13 +55,14 @@ pub spec fn Incubator.is_after(self, before: Incubator, entry: Entry, line: Int)
   stamp = Stamp { line, date: before.today }
   match entry {
     :date(date) => @today == date
-    :load(name, layout) => @trays.get(name) is some(now) and now.is_newly_loaded(layout, stamp)
+    :load(name, layout) =>
+      @trays.get(name) is some(now) and now.is_newly_loaded(@eggs, layout, stamp)
     :turn(name, turn) => before.trays.get(name) is some(was)
       and @trays.get(name) is some(now)
       and now.is_after_turn(was, turn)
     :row(name, row, codes) => before.trays.get(name) is some(was)
-      and @trays.get(name) is some(now)
-      and now.is_after_row(was, row, codes, stamp)
+      and identical(@trays, before.trays)
+      and was.has_written(before.eggs, @eggs, row, codes, stamp)
   }
 }
 
@@ -67,16 +83,12 @@ pub fn Incubator.apply(edit self, entry: Entry, line: Int) {
     is_about(entry, name) or @trays.get(name) == (old @trays).get(name)
   }
 
-  // Once a tray is loaded, no entry adds an egg to it or loses one.
-  claim every name, before in old @trays {
-    @trays.get(name) is some(after) and after.eggs.keys() == before.eggs.keys()
-  }
+  // Only a load adds eggs, and only a row changes those that there are.
+  claim entry is :load(_, _) or @eggs.size == (old @eggs).size
+  claim entry is :row(_, _, _) or (old @eggs).is_prefix_of(@eggs)
 
   // Nothing that was written about an egg is ever lost or rewritten, or recorded twice.
-  claim every name, before in old @trays {
-    @trays.get(name) is some(after)
-      and after.keeps_histories(before, Stamp { line, date: old @today })
-  }
+  claim keeps_histories(old @eggs, @eggs, Stamp { line, date: old @today })
 
   stamp = Stamp { line, date: @today }
   match entry {
@@ -86,15 +98,17 @@ pub fn Incubator.apply(edit self, entry: Entry, line: Int) {
     }
     :load(name, layout) => {
       if @trays.has(name) { fail Rejection.already_loaded(name) }
-      @trays[name] = Tray.load(layout, stamp) catch e { fail Rejection.in_tray(name, e) }
+      @trays[name] = Tray.load(name, layout, stamp, edit @eggs) catch e {
+        fail Rejection.in_tray(name, e)
+      }
     }
     :turn(name, turn) => {
       edit named = @trays.get(name) else fail Rejection.not_loaded(name)
       named.turn(turn)
     }
     :row(name, row, codes) => {
-      edit named = @trays.get(name) else fail Rejection.not_loaded(name)
-      named.write_row(row, codes, stamp) catch e { fail Rejection.in_tray(name, e) }
+      named = @trays.get(name) else fail Rejection.not_loaded(name)
+      named.write_row(edit @eggs, row, codes, stamp) catch e { fail Rejection.in_tray(name, e) }
     }
   }
 }

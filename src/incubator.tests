@@ -9,16 +9,20 @@ fn replay(log: Str) -> Incubator {
   incubator
 }
 
+fn Incubator.outcomes(self, name: Str) -> List<egg.Outcome> {
+  @trays[name].batch(@eggs).map(each_egg => each_egg.outcome())
+}
+
 test "an entry gets its line, and the latest date before it" {
   incubator = replay("A load o\n2027-03-01\n2027-03-08\n2027-03-08\nA 1 d")
-  expect incubator.trays["A"].eggs.values()[0].history.map(event => event.stamp)
+  expect incubator.eggs[0].history.map(event => event.stamp)
     == [Stamp { line: 1, date: none }, Stamp { line: 5, date: time.Date.of(2027, 3, 8) }]
 }
 
 test "turning one tray leaves the others as they are" {
   incubator = replay("A load oo\nB load oo\nA turn half\nA 1 hx\nB 1 hx")
-  expect incubator.trays["A"].eggs.values().map(each_egg => each_egg.outcome()) == [:dead, :hatched]
-  expect incubator.trays["B"].eggs.values().map(each_egg => each_egg.outcome()) == [:hatched, :dead]
+  expect incubator.outcomes("A") == [:dead, :hatched]
+  expect incubator.outcomes("B") == [:hatched, :dead]
 }
 
 test "dates can't go backward" {

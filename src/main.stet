@@ -80,7 +80,7 @@ fn main() -> u8 {
     return 1
   }
 
-  io.with_stdout(add => report.write(incubator.trays, add)) catch e {
+  io.with_stdout(add => report.write(incubator, add)) catch e {
     return io.report(3, "hatch: the report is incomplete: {e}")
   }
 

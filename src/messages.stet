@@ -52,8 +52,8 @@ fn code_meaning(code: Code) -> Str {
 }
 
 fn known_fact(code: Code, conflict: Conflict) -> Text {
-  :ruled_out(home, event) = conflict else return "no egg was loaded there"
-  egg = "egg {home.egg_name()}"
+  :ruled_out(loaded_at, event) = conflict else return "no egg was loaded there"
+  egg = "egg {loaded_at.place.egg_name()}"
   if code is :empty { return "{egg} is there: mark it r when it's taken out" }
   verb = if event.action is :removed { "was" } else { "was marked" }
   "{egg} {verb} {event.action.name} on line {event.stamp.line}"

@@ -1,27 +1,26 @@
 // Lays out the report. The totals come last, so that they're what stays on the screen.
 import unicode
 import ./egg { Egg }
+import ./incubator { Incubator }
 import ./totals { Totals }
-import ./tray { Tray }
-import ./view { Place }
 
-pub fn write<E>(trays: Map<Text, Tray>, add: fn([u8]) fails E) {
-  if trays.is_empty() { return add("No trays are loaded.\n") }
+pub fn write<E>(incubator: Incubator, add: fn([u8]) fails E) {
+  if incubator.trays.is_empty() { return add("No trays are loaded.\n") }
 
-  for name, loaded_tray in trays {
+  for name, tray in incubator.trays {
     add("Tray {name}\n")
-    for home, loaded_egg in loaded_tray.eggs { add(history(home, loaded_egg)) }
+    for loaded_egg in tray.batch(incubator.eggs) { add(history(loaded_egg)) }
     add("\n")
   }
 
-  add(summary(trays))
+  add(summary(incubator))
 }
 
-fn history(home: Place, egg: Egg) -> Text {
-  var text = "  Egg {home.egg_name()}: {egg.outcome().name}\n"
+fn history(egg: Egg) -> Text {
+  var text = "  Egg {egg.loaded_at().place.egg_name()}: {egg.outcome().name}\n"
   for event in egg.history {
     date = if event.stamp.date is some(day) { day.text() } else { "no date" }
-    place = "row {event.seen_at.row}, position {event.seen_at.position}"
+    place = "row {event.seen_at.place.row}, position {event.seen_at.place.position}"
     text.add("    {date.pad_end(10)}  {event.action.name.pad_end(10)}  ")
     text.add("{place} (line {event.stamp.line})\n")
   }
@@ -29,12 +28,18 @@ fn history(home: Place, egg: Egg) -> Text {
   text
 }
 
-fn summary(trays: Map<Text, Tray>) -> Text {
+fn summary(incubator: Incubator) -> Text {
   var rows: List<List<Text>> = [
     ["Tray", "Loaded", "Hatched", "Infertile", "Dead", "Removed", "Incubating", "Hatch rate"],
   ]
-  for name, loaded_tray in trays { rows.push(summary_row(name, Totals.of_tray(loaded_tray))) }
-  if trays.size > 1 { rows.push(summary_row("All trays", Totals.of_trays(trays))) }
+  for name, tray in incubator.trays {
+    rows.push(summary_row(name, Totals.of(tray.batch(incubator.eggs))))
+  }
+
+  if incubator.trays.size > 1 {
+    rows.push(summary_row("All trays", Totals.of(incubator.eggs)))
+  }
+
   unicode.format_table(rows, [:left, :right, :right, :right, :right, :right, :right, :right])
 }
 

@@ -1,6 +1,5 @@
 // Counts eggs by their outcome.
-import ./egg { Outcome }
-import ./tray { Tray }
+import ./egg { Egg, Outcome }
 
 pub data Totals {
   hatched: Int = 0,
@@ -12,20 +11,20 @@ pub data Totals {
 
 pub fn Totals.loaded(self) -> Int { @hatched + @infertile + @dead + @removed + @incubating }
 
-spec fn eggs_with(outcome: Outcome, tray: Tray) -> Int {
-  tray.eggs.values().count(egg => egg.outcome() == outcome)
+spec fn eggs_with(outcome: Outcome, eggs: [Egg]) -> Int {
+  eggs.count(egg => egg.outcome() == outcome)
 }
 
-pub fn Totals.of_tray(tray: Tray) -> Totals {
-  claim result.loaded() == tray.eggs.size
-  claim result.hatched == eggs_with(:hatched, tray)
-  claim result.infertile == eggs_with(:infertile, tray)
-  claim result.dead == eggs_with(:dead, tray)
-  claim result.removed == eggs_with(:removed, tray)
-  claim result.incubating == eggs_with(:incubating, tray)
+pub fn Totals.of(eggs: [Egg]) -> Totals {
+  claim result.loaded() == eggs.size
+  claim result.hatched == eggs_with(:hatched, eggs)
+  claim result.infertile == eggs_with(:infertile, eggs)
+  claim result.dead == eggs_with(:dead, eggs)
+  claim result.removed == eggs_with(:removed, eggs)
+  claim result.incubating == eggs_with(:incubating, eggs)
 
   var totals = Totals {}
-  for _, egg in tray.eggs {
+  for egg in eggs {
     match egg.outcome() {
       :hatched => totals.hatched += 1
       :infertile => totals.infertile += 1
@@ -36,34 +35,4 @@ pub fn Totals.of_tray(tray: Tray) -> Totals {
   }
 
   totals
-}
-
-pub fn Totals.of_trays(trays: Map<Text, Tray>) -> Totals {
-  claim result.loaded() == trays.values().sum(tray => tray.eggs.size)
-  claim result.hatched == trays.values().sum(tray => eggs_with(:hatched, tray))
-  claim result.infertile == trays.values().sum(tray => eggs_with(:infertile, tray))
-  claim result.dead == trays.values().sum(tray => eggs_with(:dead, tray))
-  claim result.removed == trays.values().sum(tray => eggs_with(:removed, tray))
-  claim result.incubating == trays.values().sum(tray => eggs_with(:incubating, tray))
-
-  var totals = Totals {}
-  for _, tray in trays { totals = totals.plus(Totals.of_tray(tray)) }
-  totals
-}
-
-fn Totals.plus(self, other: Totals) -> Totals {
-  claim result.loaded() == @loaded() + other.loaded()
-  claim result.hatched == @hatched + other.hatched
-  claim result.infertile == @infertile + other.infertile
-  claim result.dead == @dead + other.dead
-  claim result.removed == @removed + other.removed
-  claim result.incubating == @incubating + other.incubating
-
-  Totals {
-    hatched: @hatched + other.hatched,
-    infertile: @infertile + other.infertile,
-    dead: @dead + other.dead,
-    removed: @removed + other.removed,
-    incubating: @incubating + other.incubating,
-  }
 }

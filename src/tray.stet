@@ -1,13 +1,14 @@
-// A tray of eggs. Each egg is kept under the place where it was loaded, even after it's removed,
-// so neither a turn nor a removal moves anything.
+// A tray's positions, and which egg each one has. A position goes by where it was when the tray was
+// new, and an egg by its index in the incubator's `eggs`, so neither a turn nor a removal moves
+// anything.
 import ./egg { Action, Egg, Event, Stamp, may_follow }
-import ./view { Place, Shape, Turn, View, carries, no_position_is_hidden }
+import ./view { Place, Shape, Spot, Turn, View, carries, no_position_is_hidden }
 
 // What the keeper wrote for one position.
 pub type Code = empty | unchecked | entry(Action)
 
-// Why a code can't be true of its position. `home` is where the egg was loaded.
-pub type Conflict = never_loaded | ruled_out(home: Place, by_event: Event)
+// Why a code can't be true of its position.
+pub type Conflict = never_loaded | ruled_out(loaded_at: Spot, by_event: Event)
 
 pub type Refusal =
   | no_eggs
@@ -16,10 +17,53 @@ pub type Refusal =
   | wrong_length(shape: Shape, codes: Int)
   | conflict(place: Place, code: Code, conflict: Conflict)
 
-pub type Tray { pub readonly view: View, pub readonly eggs: Map<Place, Egg> }
-  claim @eggs.size > 0  // The hatch rate divides by this.
-  // Each egg is kept, and so named, by the position of this tray where it was loaded.
-  claim every home, egg in @eggs { @view.loaded.has(home) and egg.history[0].seen_at == home }
+pub type Tray {
+  pub readonly name: Frozen<Text>,
+  pub readonly view: View,
+  slots: Map<Place, Size>,
+  // The eggs that were loaded here have the ids `batch_start..batch_end`.
+  pub readonly batch_start: Size,
+  pub readonly batch_end: Size,
+}
+  claim @batch_start < @batch_end  // The hatch rate divides by the number of eggs.
+  claim every home, _ in @slots { @view.loaded.has(home) }
+  // No egg is in two positions.
+  claim every home, id in @slots {
+    every other_home, other_id in @slots { home == other_home or id != other_id }
+  }
+
+// The eggs that were loaded in this tray, in the order of their loading.
+pub fn Tray.batch(self, eggs: [Egg]) -> [Egg] { eggs[@batch_start..@batch_end] }
+
+pub fn Tray.spot(self, place: Place) -> Spot { Spot { tray: @name, place } }
+
+// The egg in the position that's now seen at `place`, even if it has been removed.
+pub fn Tray.id_at(self, place: Place) -> Size? {
+  if @view.shape().has(place) { @slots.get(@view.home(place)) } else { none }
+}
+
+pub spec fn Tray.egg_at(self, eggs: [Egg], place: Place) -> Egg? { eggs.get(try @id_at(place)) }
+
+pub spec fn Tray.has(self, id: Int) -> Bool {
+  any _, in_slot in @slots { in_slot == id }
+}
+
+// Says whether `eggs` has every egg that the tray refers to.
+pub spec fn Tray.refers_to(self, eggs: [Egg]) -> Bool {
+  every _, id in @slots { id < eggs.size }
+}
+
+// With this, what's claimed of the places in view covers all of a tray's eggs.
+pub proof fn every_egg_is_in_view(tray: Tray, id: Int) {
+  require tray.has(id)
+  claim any seen: Place { tray.id_at(seen) == id }
+
+  prove every home, in_slot in tray.slots {
+    any seen: Place { tray.id_at(seen) == in_slot }
+  } by {
+    no_position_is_hidden(tray.view, home)
+  }
+}
 
 spec fn is_filled(layout: [List<Bool>], place: Place) -> Bool {
   1 <= place.row <= layout.size
@@ -33,74 +77,68 @@ pub spec fn can_load(layout: [List<Bool>]) -> Bool {
 
 // Says whether the tray looks like `layout`, with a new egg in each filled position. That egg is
 // named for its place, and its history is just its loading.
-pub spec fn Tray.is_newly_loaded(self, layout: [List<Bool>], stamp: Stamp) -> Bool {
+pub spec fn Tray.is_newly_loaded(self, eggs: [Egg], layout: [List<Bool>], stamp: Stamp) -> Bool {
   @view.shape().rows == layout.size
     and layout.all(row => row.size == @view.shape().positions)
-    and @eggs.size == layout.sum(row => row.count(has_egg => has_egg))
-    and every place: Place {
-      @eggs.has(place) == is_filled(layout, place) and @egg_at(place) == @eggs.get(place)
-    }
-    and every home, egg in @eggs {
-      egg.history == [Event { action: :loaded, stamp, seen_at: home }]
+    and @batch_end == eggs.size
+    and @batch_end - @batch_start == layout.sum(row => row.count(has_egg => has_egg))
+    and every place: Place { (@id_at(place) is not none) == is_filled(layout, place) }
+    and every id in @batch_start..@batch_end {
+      place = eggs[id].loaded_at().place
+      @id_at(place) == id
+        and eggs[id].history == [Event { action: :loaded, stamp, seen_at: @spot(place) }]
     }
 }
 
 // `layout` has a list for each row, which says whether each position holds an egg.
-pub fn Tray.load(layout: [List<Bool>], stamp: Stamp) -> Tray {
+pub fn Tray.load(name: Str, layout: [List<Bool>], stamp: Stamp, edit eggs: List<Egg>) -> Tray {
   claim succeeds == can_load(layout)
-  claim if succeeds { result.is_newly_loaded(layout, stamp) }
+  claim if fails { identical(eggs, old eggs) }
+  claim if succeeds {
+    result.name.value == name
+      and result.batch_start == (old eggs).size
+      and (old eggs).is_prefix_of(eggs)
+      and result.is_newly_loaded(eggs, layout, stamp)
+  }
 
   if not layout.any(row => row.has(true)) { fail Refusal.no_eggs }
   shape = Shape { rows: layout.size, positions: layout[0].size }
   if not layout.all(row => row.size == shape.positions) { fail Refusal.uneven_rows }
 
-  var eggs = Map<Place, Egg>()
+  shared_name = Frozen.of(copy name)
+  batch_start = eggs.size
+  var slots = Map<Place, Size>()
   for row_index, row in layout {
-    invariant eggs.size == layout[..row_index].sum(done => done.count(has_egg => has_egg))
+    invariant eggs.size
+      == batch_start + layout[..row_index].sum(done => done.count(has_egg => has_egg))
 
     spec in_earlier_rows = eggs.size
     for index, has_egg in row {
       invariant eggs.size == in_earlier_rows + row[..index].count(filled => filled)
       invariant every home: Place {
-        eggs.has(home)
+        slots.has(home)
           == (is_filled(layout, home)
             and (home.row <= row_index or (home.row == row_index + 1 and home.position <= index)))
       }
 
+      if not has_egg { continue }
       place = Place { row: row_index + 1, position: index + 1 }
-      if has_egg { eggs[place] = Egg(stamp, place) }
+      slots[place] = eggs.size
+      eggs.push(Egg(stamp, Spot { tray: shared_name, place }))
     }
   }
 
-  Tray { view: View(shape), eggs }
-}
-
-// The egg that was loaded into the position that's now seen at `place`, even if it has been
-// removed.
-spec fn Tray.egg_at(self, place: Place) -> Egg? {
-  if @view.shape().has(place) { @eggs.get(@view.home(place)) } else { none }
-}
-
-// With this, what's claimed of the places in view covers all of a tray's eggs.
-pub proof fn every_egg_is_in_view(tray: Tray, home: Place) {
-  require tray.eggs.has(home)
-  claim any seen: Place {
-    tray.view.shape().has(seen)
-      and tray.view.home(seen) == home
-      and tray.egg_at(seen) == tray.eggs[home]
-  }
-
-  no_position_is_hidden(tray.view, home)
+  Tray { name: shared_name, view: View(shape), slots, batch_start, batch_end: eggs.size }
 }
 
 // Says whether this is `before` as it's seen after the turn, with the same eggs.
 pub spec fn Tray.is_after_turn(self, before: Tray, turn: Turn) -> Bool {
   shape = before.view.shape()
   sideways = Shape { rows: shape.positions, positions: shape.rows }
-  identical(@eggs, before.eggs)
+  identical(@slots, before.slots)
     and @view.shape() == (if turn is :half { shape } else { sideways })
     and every from: Place, to: Place {
-      if carries(turn, shape, from, to) { @egg_at(to) == before.egg_at(from) }
+      if carries(turn, shape, from, to) { @id_at(to) == before.id_at(from) }
     }
 }
 
@@ -119,19 +157,18 @@ spec fn is_possible(code: Code, found: Egg?) -> Bool {
   }
 }
 
-fn Tray.conflict(self, place: Place, code: Code) -> Conflict? {
-  require @view.shape().has(place)
-  claim (result is none) == is_possible(code, @egg_at(place))
+fn Tray.conflict(self, eggs: [Egg], place: Place, code: Code) -> Conflict? {
+  claim (result is none) == is_possible(code, @egg_at(eggs, place))
 
-  home = @view.home(place)
-  egg = @eggs.get(home) else return if code is :empty { none } else { :never_loaded }
+  id = @id_at(place) else return if code is :empty { none } else { :never_loaded }
+  egg = eggs[id]
   fits = match code {
     :empty => not egg.is_in_tray()
     :unchecked => egg.is_in_tray()
     :entry(action) => may_follow(egg.latest().action, action)
   }
 
-  if fits { none } else { :ruled_out(home, egg.latest()) }
+  if fits { none } else { :ruled_out(egg.loaded_at(), egg.latest()) }
 }
 
 // Says whether `after` is `before` with just this event added to its history.
@@ -140,86 +177,70 @@ spec fn gained(before: Egg?, after: Egg?, event: Event) -> Bool {
 }
 
 // Says whether the row fits the tray as it faces now, and every code in it is possible.
-pub spec fn Tray.can_write(self, row: Int, codes: [Code]) -> Bool {
+pub spec fn Tray.can_write(self, eggs: [Egg], row: Int, codes: [Code]) -> Bool {
   1 <= row <= @view.shape().rows
     and codes.size == @view.shape().positions
     and every index in 0..codes.size {
-      is_possible(codes[index], @egg_at(Place { row, position: index + 1 }))
+      is_possible(codes[index], @egg_at(eggs, Place { row, position: index + 1 }))
     }
 }
 
-// Says whether this is `before` with each entry added to the egg that's seen at its place. Every
-// other egg is left alone, and none moves, appears or disappears.
-pub spec fn Tray.is_after_row(self, before: Tray, row: Int, codes: [Code], stamp: Stamp) -> Bool {
-  @view == before.view and @eggs.keys() == before.eggs.keys() and every place: Place {
-    if @view.shape().has(place) {
-      if place.row == row and codes.get(place.position - 1) is some(:entry(action)) {
-        gained(before.egg_at(place), @egg_at(place), Event { action, stamp, seen_at: place })
-      } else {
-        @egg_at(place) == before.egg_at(place)
+// Says whether `after` is `before` with each entry added to the egg that's seen at its place. Every
+// other egg is left alone, and none appears or disappears.
+pub spec fn Tray.has_written(
+  self,
+  before: [Egg],
+  after: [Egg],
+  row: Int,
+  codes: [Code],
+  stamp: Stamp,
+) -> Bool {
+  after.size == before.size
+    and every index, code in codes {
+      place = Place { row, position: index + 1 }
+      if code is :entry(action) {
+        event = Event { action, stamp, seen_at: @spot(place) }
+        gained(@egg_at(before, place), @egg_at(after, place), event)
       }
     }
+    and every id in 0..before.size {
+      after[id] == before[id] or any index, code in codes {
+        code is :entry(_) and @id_at(Place { row, position: index + 1 }) == id
+      }
+    }
+}
+
+// Says whether each egg has all of its history, and at most one more entry, with this stamp.
+pub spec fn keeps_histories(before: [Egg], after: [Egg], stamp: Stamp) -> Bool {
+  every id, was in before {
+    after.get(id) is some(egg) and (egg == was or gained(was, egg, Event { ..egg.latest(), stamp }))
   }
 }
 
-// Says whether `after` has all of `before`'s history, and at most one more entry, with this stamp.
-spec fn continues(before: Egg, after: Egg?, stamp: Stamp) -> Bool {
-  after is some(egg) and (egg == before or gained(before, egg, Event { ..egg.latest(), stamp }))
-}
-
-// This goes by the eggs' names, so it doesn't depend on where they're seen.
-pub spec fn Tray.keeps_histories(self, before: Tray, stamp: Stamp) -> Bool {
-  every home, was in before.eggs { continues(was, @eggs.get(home), stamp) }
-}
-
 // Records one code for each position of a row, as the tray faces now.
-pub fn Tray.write_row(edit self, row: Int, codes: [Code], stamp: Stamp) {
-  claim succeeds == (old self).can_write(row, codes)
-  claim if fails { identical(self, old self) }
-  claim if succeeds { @is_after_row(old self, row, codes, stamp) }
-  claim @keeps_histories(old self, stamp)
+pub fn Tray.write_row(self, edit eggs: List<Egg>, row: Int, codes: [Code], stamp: Stamp) {
+  claim succeeds == @can_write(old eggs, row, codes)
+  claim if fails { identical(eggs, old eggs) }
+  claim if succeeds { @has_written(old eggs, eggs, row, codes, stamp) }
+  claim keeps_histories(old eggs, eggs, stamp)
 
   shape = @view.shape()
   if not (1 <= row <= shape.rows) { fail Refusal.no_such_row(shape) }
   if codes.size != shape.positions { fail Refusal.wrong_length(shape, codes.size) }
   for index, code in codes {
     place = Place { row, position: index + 1 }
-    if @conflict(place, code) is some(conflict) { fail Refusal.conflict(place, code, conflict) }
+    if @conflict(eggs, place, code) is some(conflict) {
+      fail Refusal.conflict(place, code, conflict)
+    }
   }
 
   for index, code in codes {
     // The entries so far have landed, and no other egg has changed.
-    invariant every place: Place {
-      if shape.has(place) {
-        if place.row == row
-            and place.position <= index
-            and codes[place.position - 1] is :entry(done) {
-          gained((old self).egg_at(place), @egg_at(place), Event {
-            action: done,
-            stamp,
-            seen_at: place,
-          })
-        } else {
-          @egg_at(place) == (old self).egg_at(place)
-        }
-      }
-    }
+    invariant @has_written(old eggs, eggs, row, codes[..index], stamp)
 
     :entry(action) = code else continue
-    seen_at = Place { row, position: index + 1 }
-    edit egg = @eggs.get(@view.home(seen_at)) else panic("an entry with no conflict has an egg")
-    egg.record(Event { action, stamp, seen_at })
-  }
-
-  // What holds for each place holds for each egg, since every egg is in view.
-  proof a_row_keeps_histories(old self, self, row, codes, stamp)
-}
-
-proof fn a_row_keeps_histories(before: Tray, after: Tray, row: Int, codes: [Code], stamp: Stamp) {
-  require after.is_after_row(before, row, codes, stamp)
-  claim after.keeps_histories(before, stamp)
-
-  prove every home, was in before.eggs { continues(was, after.eggs.get(home), stamp) } by {
-    every_egg_is_in_view(before, home)
+    place = Place { row, position: index + 1 }
+    id = @id_at(place) else panic("an entry with no conflict has an egg")
+    eggs[id].record(Event { action, stamp, seen_at: @spot(place) })
   }
 }

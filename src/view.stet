@@ -3,6 +3,9 @@
 // Rows count from the back of the tray, and positions from the left. Both start at 1.
 pub data Place { row: Int, position: Int }
 
+// A place in a named tray. Every entry in a history has one, so they share the name's text.
+pub data Spot { tray: Frozen<Text>, place: Place }
+
 // An egg is named for the place where it was loaded.
 pub fn Place.egg_name(self) -> Text { "{@row}.{@position}" }
 
