@@ -2,15 +2,16 @@
 import time
 import ./egg { Egg, Stamp }
 import ./notation { Entry }
-import ./tray { Tray, can_load, keeps_histories }
+import ./tray { Tray, can_load, can_set_up, keeps_histories }
 
 pub type Rejection =
   | earlier_date(latest: time.Date)
   | already_loaded(tray: Text)
+  | already_set_up(tray: Text)
   | not_loaded(tray: Text)
   | in_tray(tray: Text, refusal: tray.Refusal)
 
-// The trays and the eggs are in the order of their loading. An egg is kept after it's removed.
+// The trays and the eggs are in the order of the log. An egg is kept after it's removed.
 pub type Incubator {
   pub readonly trays: Map<Text, Tray>,
   pub readonly eggs: List<Egg>,
@@ -37,7 +38,7 @@ pub fn Incubator.new() -> Incubator {
 spec fn is_about(entry: Entry, name: Text) -> Bool {
   match entry {
     :date(_) => false
-    :load(named, _) | :turn(named, _) | :row(named, _, _) => named == name
+    :load(named, _) | :set_up(named, _) | :turn(named, _) | :row(named, _, _) => named == name
   }
 }
 
@@ -45,6 +46,7 @@ pub spec fn Incubator.allows(self, entry: Entry) -> Bool {
   match entry {
     :date(date) => not (@today is some(latest) and date < latest)
     :load(name, layout) => not @trays.has(name) and can_load(layout)
+    :set_up(name, lengths) => not @trays.has(name) and can_set_up(lengths)
     :turn(name, _) => @trays.has(name)
     :row(name, row, codes) => @trays.get(name) is some(named) and named.can_write(@eggs, row, codes)
   }
@@ -57,6 +59,7 @@ pub spec fn Incubator.is_after(self, before: Incubator, entry: Entry, line: Int)
     :date(date) => @today == date
     :load(name, layout) =>
       @trays.get(name) is some(now) and now.is_newly_loaded(@eggs, layout, stamp)
+    :set_up(name, lengths) => @trays.get(name) is some(now) and now.is_newly_set_up(lengths)
     :turn(name, turn) => before.trays.get(name) is some(was)
       and @trays.get(name) is some(now)
       and now.is_after_turn(was, turn)
@@ -73,7 +76,7 @@ pub fn Incubator.apply(edit self, entry: Entry, line: Int) {
 
   // Nothing else changes: not the date, the trays' order, or any other tray.
   claim entry is :date(_) or @today == old @today
-  claim if succeeds and entry is :load(name, _) {
+  claim if succeeds and entry is :load(name, _) | :set_up(name, _) {
     @trays.keys() == (old @trays).keys() + [name]
   } else {
     @trays.keys() == (old @trays).keys()
@@ -97,10 +100,14 @@ pub fn Incubator.apply(edit self, entry: Entry, line: Int) {
       @today = date
     }
     :load(name, layout) => {
-      if @trays.has(name) { fail Rejection.already_loaded(name) }
+      @check_unused(name)
       @trays[name] = Tray.load(name, layout, stamp, edit @eggs) catch e {
         fail Rejection.in_tray(name, e)
       }
+    }
+    :set_up(name, lengths) => {
+      @check_unused(name)
+      @trays[name] = Tray.set_up(name, lengths) catch e { fail Rejection.in_tray(name, e) }
     }
     :turn(name, turn) => {
       edit named = @trays.get(name) else fail Rejection.not_loaded(name)
@@ -111,4 +118,10 @@ pub fn Incubator.apply(edit self, entry: Entry, line: Int) {
       named.write_row(edit @eggs, row, codes, stamp) catch e { fail Rejection.in_tray(name, e) }
     }
   }
+}
+
+fn Incubator.check_unused(self, name: Str) {
+  named = @trays.get(name) else return
+  if named.was_loaded() { fail Rejection.already_loaded(name) }
+  fail Rejection.already_set_up(name)
 }

@@ -125,6 +125,31 @@ test "an impossible entry is reported with its line and its reason" with scenari
   })
 }
 
+test "a tray that was set up empty is turned and checked, but isn't in the report" with scenarios {
+  empty_tray = "H empty ... ...\nH turn cw\nH 3 ..\n"
+  with_tool(() => {
+    expect run_command("", input: short_log + empty_tray) == CommandResult { stdout: short_report }
+    expect run_command("", input: empty_tray) == CommandResult { stdout: "No trays are loaded.\n" }
+    expect_refusal(
+      empty_tray + "H 3 .d",
+      "tray H, row 3, position 2 is marked developing, but no egg was loaded there",
+    )
+  })
+}
+
+test "an empty tray needs a new name, and even rows of gaps" with scenarios {
+  with_tool(() => {
+    expect_refusal("H empty", "tray H is set up with no positions")
+    expect_refusal("H empty .. .", "the rows of tray H differ in length: write . for each gap")
+    expect_refusal("H empty .o", "'o' can't be in an empty tray: write . for each position")
+    expect_refusal("A load o\nA empty .", "tray A is already loaded: give a new batch a new name")
+    expect_refusal(
+      "H empty .\nH {each("empty .", "load o")}",
+      "tray H is already set up: give a new tray a new name",
+    )
+  })
+}
+
 // As from `cat march.log april.log`, if an editor begins each file with a byte-order mark.
 test "a tray isn't loaded again by a log that's joined on" with scenarios {
   stderr = """
@@ -157,7 +182,7 @@ test "a line that can't be read is reported with its reason" with scenarios {
   with_tool(() => {
     expect_refusal(
       "A",
-      "expected a date, 'TRAY load ROWS', 'TRAY turn DIRECTION' or 'TRAY ROW CODES'",
+      "expected a date, 'TRAY load ROWS', 'TRAY empty ROWS', 'TRAY turn DIRECTION' or 'TRAY ROW CODES'",
     )
     expect_refusal("2027-02-29", "expected a real date, written as YYYY-MM-DD")
     expect_refusal("2027-03-01 A load o", "a date goes on a line of its own")
@@ -184,7 +209,7 @@ test "every refused line is reported" with scenarios {
   with_tool(() => {
     stderr = """
       hatch: line 2: 'q' isn't a code: the codes are d i x h r - and .
-      hatch: line 4: tray B hasn't been loaded
+      hatch: line 4: tray B hasn't been loaded or set up
       hatch: 2 lines refused, so there's no report
 
       """

@@ -8,10 +8,11 @@ pub fn unreadable(reason: Unreadable) -> Text {
     :not_utf8 => "the line isn't UTF-8"
     :control_character => "the line has a control character"
     :hash_in_name => "a tray's name can't have a #: if this is a comment, put a space after the #"
-    :unknown_line => "expected a date, 'TRAY load ROWS', 'TRAY turn DIRECTION' or 'TRAY ROW CODES'"
+    :unknown_line => "expected a date, 'TRAY load ROWS', 'TRAY empty ROWS', 'TRAY turn DIRECTION' or 'TRAY ROW CODES'"
     :bad_date => "expected a real date, written as YYYY-MM-DD"
     :date_not_alone => "a date goes on a line of its own"
     :bad_layout(char) => "'{char}' can't be loaded: write o for an egg, and . for a gap"
+    :not_empty(char) => "'{char}' can't be in an empty tray: write . for each position"
     :bad_turn => "a turn is cw, ccw or half"
     :bad_code(char) => "'{char}' isn't a code: the codes are d i x h r - and ."
   }
@@ -21,7 +22,8 @@ pub fn rejection(reason: Rejection) -> Text {
   match reason {
     :earlier_date(latest) => "dates can't go backward, and the log has reached {latest}"
     :already_loaded(name) => "tray {name} is already loaded: give a new batch a new name"
-    :not_loaded(name) => "tray {name} hasn't been loaded"
+    :already_set_up(name) => "tray {name} is already set up: give a new tray a new name"
+    :not_loaded(name) => "tray {name} hasn't been loaded or set up"
     :in_tray(name, refusal) => tray_refusal(name, refusal)
   }
 }
@@ -29,6 +31,7 @@ pub fn rejection(reason: Rejection) -> Text {
 fn tray_refusal(name: Str, refusal: Refusal) -> Text {
   match refusal {
     :no_eggs => "tray {name} is loaded with no eggs"
+    :no_positions => "tray {name} is set up with no positions"
     :uneven_rows => "the rows of tray {name} differ in length: write . for each gap"
     :no_such_row(shape) =>
       "there's no such row: as tray {name} faces now, it has {shape.rows.with_noun("row")}"

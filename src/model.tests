@@ -60,6 +60,7 @@ type Slip = row_zero | row_past_front | code_missing | code_extra
 // A row has a mark for each position. With `is_careful`, the keeper only writes the possible ones.
 type Step =
   | load(Name, Layout)
+  | set_up(Name, rows: Side, positions: Side)
   | turn(Name, Direction)
   | write(Name, row: Side, marks: [Mark; max_side], is_careful: Bool)
   | miswrite(Name, Slip)
@@ -166,6 +167,7 @@ fn Keeper.now(self) -> When {
 fn Keeper.take_step(edit self, step: Step) {
   line = match step {
     :load(name, layout) => @load(name, layout)
+    :set_up(name, rows, positions) => @set_up(name, rows, positions)
     :turn(name, direction) => @turn(name, direction)
     :write(name, row, marks, is_careful) => @write(name, row, marks, is_careful)
     :miswrite(name, slip) => @miswrite(name, slip)
@@ -182,6 +184,16 @@ fn Keeper.load(edit self, name: Name, layout: Layout) -> Line {
   is_possible = not @trays.has(name) and not tray.eggs.is_empty()
   if is_possible { @trays[name] = tray }
   Line { text: "{name.word} load {rows.join(" ")}", is_possible }
+}
+
+fn Keeper.set_up(edit self, name: Name, rows: Side, positions: Side) -> Line {
+  is_possible = not @trays.has(name)
+  gaps: List<Int?> = List.filled(positions, none)
+  if is_possible {
+    @trays[name] = ModelTray { grid: List.filled(rows, gaps), eggs: [] }
+  }
+
+  Line { text: "{name.word} empty{" {".".repeat(positions)}".repeat(rows)}", is_possible }
 }
 
 fn Keeper.turn(edit self, name: Name, direction: Direction) -> Line {
@@ -230,10 +242,12 @@ fn totals_line(name: Str, eggs: [ModelEgg]) -> Text {
 
 // The report's lines, with single spaces between their words.
 fn Keeper.report(self) -> List<Text> {
-  if @trays.is_empty() { return ["No trays are loaded."] }
+  var loaded = copy @trays
+  loaded.retain((_, tray) => not tray.eggs.is_empty())
+  if loaded.is_empty() { return ["No trays are loaded."] }
 
   var lines = List<Text>(), all_eggs = List<ModelEgg>()
-  for name, tray in @trays {
+  for name, tray in loaded {
     lines.push("Tray {name.word}")
     for egg in tray.eggs { lines += ["Egg {egg.name}: {egg.outcome()}"] + egg.history }
     lines.push("")
@@ -241,8 +255,8 @@ fn Keeper.report(self) -> List<Text> {
   }
 
   lines.push("Tray Loaded Hatched Infertile Dead Removed Incubating Hatch rate")
-  for name, tray in @trays { lines.push(totals_line(name.word, tray.eggs)) }
-  if @trays.size > 1 { lines.push(totals_line("All trays", all_eggs)) }
+  for name, tray in loaded { lines.push(totals_line(name.word, tray.eggs)) }
+  if loaded.size > 1 { lines.push(totals_line("All trays", all_eggs)) }
   lines
 }
 

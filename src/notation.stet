@@ -7,6 +7,7 @@ import ./view { Turn }
 pub type Entry =
   | date(time.Date)
   | load(tray: Text, layout: List<List<Bool>>)
+  | set_up(tray: Text, lengths: List<Size>)
   | turn(tray: Text, turn: Turn)
   | row(tray: Text, row: Int, codes: List<Code>)
 
@@ -18,6 +19,7 @@ pub type Unreadable =
   | bad_date
   | date_not_alone
   | bad_layout(Char)
+  | not_empty(Char)
   | bad_turn
   | bad_code(Char)
 
@@ -44,6 +46,7 @@ pub fn parse_line(line: [u8]) -> Entry? {
   match words {
     [_] if first[0].is_digit() => fail Unreadable.bad_date
     [_, "load", ..] => :load(first, words[2..].map(row => parse_layout_row(row)))
+    [_, "empty", ..] => :set_up(first, words[2..].map(row => parse_empty_row(row)))
     [_, "turn", turn] => :turn(first, Turn.from_name(turn) else fail Unreadable.bad_turn)
     [_, "turn", ..] => fail Unreadable.bad_turn
     [_, number, codes] => {
@@ -87,6 +90,12 @@ fn parse_layout_row(row: Str) -> List<Bool> {
     '.' => false
     else => fail Unreadable.bad_layout(char)
   })
+}
+
+// Returns the row's length.
+fn parse_empty_row(row: Str) -> Size {
+  if row.chars.first_where(char => char != '.') is some(char) { fail Unreadable.not_empty(char) }
+  row.size
 }
 
 fn parse_code(char: Char) -> Code {

@@ -1,6 +1,7 @@
 test "each kind of line" {
   expect parse_line("2027-03-01") == :date(time.Date { year: 2027, month: 3, day: 1 })
   expect parse_line("A load oo .o") == :load("A", [[true, true], [false, true]])
+  expect parse_line("H empty ... ..") == :set_up("H", [3, 2])
   expect parse_line("A turn cw") == :turn("A", :cw)
   expect parse_line("A turn ccw") == :turn("A", :ccw)
   expect parse_line("A turn half") == :turn("A", :half)
@@ -25,12 +26,13 @@ test "a comment needs a space after its # only if it would read as a load" {
   expect parse_line(
     each("#note", "#A 1 h", "#2027-03-01", "# A load o", "## load day", "\u{feff}# load day")
   ) is none
+  expect parse_line("#H empty ..") is none
   expect parse_line(each("#2 load o", "#A load O", "Tray#2 load o")) fails :hash_in_name
   expect parse_line("2027-03-01#2 load o") fails :hash_in_name
 }
 
 test "a tray's name is any word but a date" {
-  name = each("7", "load", "turn", "Hühner")
+  name = each("7", "load", "turn", "empty", "Hühner")
   expect parse_line("{name} load o") == :load(name, [[true]])
   expect parse_line("2027-03-01 load o") fails :date_not_alone
 }

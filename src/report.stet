@@ -5,9 +5,10 @@ import ./incubator { Incubator }
 import ./totals { Totals }
 
 pub fn write<E>(incubator: Incubator, add: fn([u8]) fails E) {
-  if incubator.trays.is_empty() { return add("No trays are loaded.\n") }
+  if incubator.eggs.is_empty() { return add("No trays are loaded.\n") }
 
   for name, tray in incubator.trays {
+    if not tray.was_loaded() { continue }
     add("Tray {name}\n")
     for loaded_egg in tray.batch(incubator.eggs) { add(history(loaded_egg)) }
     add("\n")
@@ -33,10 +34,12 @@ fn summary(incubator: Incubator) -> Text {
     ["Tray", "Loaded", "Hatched", "Infertile", "Dead", "Removed", "Incubating", "Hatch rate"],
   ]
   for name, tray in incubator.trays {
-    rows.push(summary_row(name, Totals.of(tray.batch(incubator.eggs))))
+    if tray.was_loaded() {
+      rows.push(summary_row(name, Totals.of(tray.batch(incubator.eggs))))
+    }
   }
 
-  if incubator.trays.size > 1 {
+  if incubator.trays.count((_, tray) => tray.was_loaded()) > 1 {
     rows.push(summary_row("All trays", Totals.of(incubator.eggs)))
   }
 

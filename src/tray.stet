@@ -12,6 +12,7 @@ pub type Conflict = never_loaded | ruled_out(loaded_at: Spot, by_event: Event)
 
 pub type Refusal =
   | no_eggs
+  | no_positions
   | uneven_rows
   | no_such_row(shape: Shape)
   | wrong_length(shape: Shape, codes: Int)
@@ -25,12 +26,15 @@ pub type Tray {
   pub readonly batch_start: Size,
   pub readonly batch_end: Size,
 }
-  claim @batch_start < @batch_end  // The hatch rate divides by the number of eggs.
+  claim @batch_start <= @batch_end
   claim every home, _ in @slots { @view.loaded.has(home) }
   // No egg is in two positions.
   claim every home, id in @slots {
     every other_home, other_id in @slots { home == other_home or id != other_id }
   }
+
+// This is false for a tray that was set up empty.
+pub fn Tray.was_loaded(self) -> Bool { @batch_start < @batch_end }
 
 // The eggs that were loaded in this tray, in the order of their loading.
 pub fn Tray.batch(self, eggs: [Egg]) -> [Egg] { eggs[@batch_start..@batch_end] }
@@ -96,6 +100,7 @@ pub fn Tray.load(name: Str, layout: [List<Bool>], stamp: Stamp, edit eggs: List<
   claim if fails { identical(eggs, old eggs) }
   claim if succeeds {
     result.name.value == name
+      and result.was_loaded()
       and result.batch_start == (old eggs).size
       and (old eggs).is_prefix_of(eggs)
       and result.is_newly_loaded(eggs, layout, stamp)
@@ -129,6 +134,31 @@ pub fn Tray.load(name: Str, layout: [List<Bool>], stamp: Stamp, edit eggs: List<
   }
 
   Tray { name: shared_name, view: View(shape), slots, batch_start, batch_end: eggs.size }
+}
+
+pub spec fn can_set_up(lengths: [Size]) -> Bool {
+  lengths.any(length => length > 0) and lengths.all(length => length == lengths[0])
+}
+
+// Says whether the tray has rows of these lengths, and no egg of its own or from elsewhere.
+pub spec fn Tray.is_newly_set_up(self, lengths: [Size]) -> Bool {
+  @view.shape().rows == lengths.size
+    and lengths.all(length => length == @view.shape().positions)
+    and not @was_loaded()
+    and every place: Place { @id_at(place) is none }
+}
+
+// `lengths` has the number of positions in each row.
+pub fn Tray.set_up(name: Str, lengths: [Size]) -> Tray {
+  claim succeeds == can_set_up(lengths)
+  claim if succeeds {
+    result.name.value == name and result.is_newly_set_up(lengths)
+  }
+
+  if not lengths.any(length => length > 0) { fail Refusal.no_positions }
+  shape = Shape { rows: lengths.size, positions: lengths[0] }
+  if not lengths.all(length => length == shape.positions) { fail Refusal.uneven_rows }
+  Tray { name: Frozen.of(copy name), view: View(shape), slots: Map(), batch_start: 0, batch_end: 0 }
 }
 
 // Says whether this is `before` as it's seen after the turn, with the same eggs.
