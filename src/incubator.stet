@@ -1,8 +1,8 @@
 // All the trays and eggs, as the log's entries leave them.
 import time
-import ./egg { Egg, Stamp }
+import ./egg { Egg, Stamp, keeps_histories }
 import ./notation { Entry }
-import ./tray { Tray, can_load, can_set_up, keeps_histories }
+import ./tray { Tray, can_load, can_set_up }
 
 pub type Rejection =
   | earlier_date(latest: time.Date)

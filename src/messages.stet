@@ -40,7 +40,7 @@ fn tray_refusal(name: Str, refusal: Refusal) -> Text {
       "found {codes.with_noun("code")}, but as tray {name} faces now, a row has {positions}"
     }
     :conflict(place, code, conflict) => {
-      position = "tray {name}, row {place.row}, position {place.position}"
+      position = "tray {name}, {place.text()}"
       "{position} is marked {code_meaning(code)}, but {known_fact(code, conflict)}"
     }
   }
@@ -55,9 +55,9 @@ fn code_meaning(code: Code) -> Str {
 }
 
 fn known_fact(code: Code, conflict: Conflict) -> Text {
-  :ruled_out(loaded_at, event) = conflict else return "no egg was loaded there"
+  :ruled_out(loaded_at, mark) = conflict else return "no egg was loaded there"
   egg = "egg {loaded_at.place.egg_name()}"
   if code is :empty { return "{egg} is there: mark it r when it's taken out" }
-  verb = if event.action is :removed { "was" } else { "was marked" }
-  "{egg} {verb} {event.action.name} on line {event.stamp.line}"
+  verb = if mark.action is :removed { "was" } else { "was marked" }
+  "{egg} {verb} {mark.action.name} on line {mark.line}"
 }

@@ -18,11 +18,17 @@ pub fn write<E>(incubator: Incubator, add: fn([u8]) fails E) {
 }
 
 fn history(egg: Egg) -> Text {
-  var text = "  Egg {egg.loaded_at().place.egg_name()}: {egg.outcome().name}\n"
+  loaded_at = egg.loaded_at()
+  var text = "  Egg {loaded_at.place.egg_name()}: {egg.outcome().name}\n"
   for event in egg.history {
     date = if event.stamp.date is some(day) { day.text() } else { "no date" }
-    place = "row {event.seen_at.place.row}, position {event.seen_at.place.position}"
-    text.add("    {date.pad_end(10)}  {event.action.name.pad_end(10)}  ")
+    (verb, place) = match event.change {
+      :moved(to) => ("moved", "{event.seen_at.text()} to {to.text()}")
+      :marked(action) if event.seen_at.tray != loaded_at.tray => (action.name, event.seen_at.text())
+      :marked(action) => (action.name, event.seen_at.place.text())
+    }
+
+    text.add("    {date.pad_end(10)}  {verb.pad_end(10)}  ")
     text.add("{place} (line {event.stamp.line})\n")
   }
 

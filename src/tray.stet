@@ -1,14 +1,14 @@
 // A tray's positions, and which egg each one has. A position goes by where it was when the tray was
 // new, and an egg by its index in the incubator's `eggs`, so neither a turn nor a removal moves
 // anything.
-import ./egg { Action, Egg, Event, Stamp, may_follow }
+import ./egg { Action, Egg, Event, Mark, Stamp, gained, keeps_histories, may_follow }
 import ./view { Place, Shape, Spot, Turn, View, carries, no_position_is_hidden }
 
 // What the keeper wrote for one position.
 pub type Code = empty | unchecked | entry(Action)
 
 // Why a code can't be true of its position.
-pub type Conflict = never_loaded | ruled_out(loaded_at: Spot, by_event: Event)
+pub type Conflict = never_loaded | ruled_out(loaded_at: Spot, by_mark: Mark)
 
 pub type Refusal =
   | no_eggs
@@ -90,7 +90,7 @@ pub spec fn Tray.is_newly_loaded(self, eggs: [Egg], layout: [List<Bool>], stamp:
     and every id in @batch_start..@batch_end {
       place = eggs[id].loaded_at().place
       @id_at(place) == id
-        and eggs[id].history == [Event { action: :loaded, stamp, seen_at: @spot(place) }]
+        and eggs[id].history == [Event { change: :marked(:loaded), stamp, seen_at: @spot(place) }]
     }
 }
 
@@ -183,7 +183,7 @@ spec fn is_possible(code: Code, found: Egg?) -> Bool {
   match code {
     :empty => not egg.is_in_tray()
     :unchecked => egg.is_in_tray()
-    :entry(action) => may_follow(egg.latest().action, action)
+    :entry(action) => may_follow(egg.latest.action, action)
   }
 }
 
@@ -195,15 +195,10 @@ fn Tray.conflict(self, eggs: [Egg], place: Place, code: Code) -> Conflict? {
   fits = match code {
     :empty => not egg.is_in_tray()
     :unchecked => egg.is_in_tray()
-    :entry(action) => may_follow(egg.latest().action, action)
+    :entry(action) => may_follow(egg.latest.action, action)
   }
 
-  if fits { none } else { :ruled_out(egg.loaded_at(), egg.latest()) }
-}
-
-// Says whether `after` is `before` with just this event added to its history.
-spec fn gained(before: Egg?, after: Egg?, event: Event) -> Bool {
-  before is some(was) and after is some(egg) and egg.history == was.history + [event]
+  if fits { none } else { :ruled_out(egg.loaded_at(), egg.latest) }
 }
 
 // Says whether the row fits the tray as it faces now, and every code in it is possible.
@@ -229,7 +224,7 @@ pub spec fn Tray.has_written(
     and every index, code in codes {
       place = Place { row, position: index + 1 }
       if code is :entry(action) {
-        event = Event { action, stamp, seen_at: @spot(place) }
+        event = Event { change: :marked(action), stamp, seen_at: @spot(place) }
         gained(@egg_at(before, place), @egg_at(after, place), event)
       }
     }
@@ -238,13 +233,6 @@ pub spec fn Tray.has_written(
         code is :entry(_) and @id_at(Place { row, position: index + 1 }) == id
       }
     }
-}
-
-// Says whether each egg has all of its history, and at most one more entry, with this stamp.
-pub spec fn keeps_histories(before: [Egg], after: [Egg], stamp: Stamp) -> Bool {
-  every id, was in before {
-    after.get(id) is some(egg) and (egg == was or gained(was, egg, Event { ..egg.latest(), stamp }))
-  }
 }
 
 // Records one code for each position of a row, as the tray faces now.
@@ -271,6 +259,6 @@ pub fn Tray.write_row(self, edit eggs: List<Egg>, row: Int, codes: [Code], stamp
     :entry(action) = code else continue
     place = Place { row, position: index + 1 }
     id = @id_at(place) else panic("an entry with no conflict has an egg")
-    eggs[id].record(Event { action, stamp, seen_at: @spot(place) })
+    eggs[id].record(action, stamp, @spot(place))
   }
 }

@@ -7,7 +7,11 @@ fn five_eggs(edit eggs: List<Egg>) -> Tray {
 
 // What has happened since loading to each egg, in the order of loading.
 fn histories(eggs: [Egg]) -> List<Text> {
-  eggs.map(egg => egg.history[1..].map(event => event.action.name).join(" "))
+  eggs.map(
+    egg => egg.history[1..]
+      .map(event => if event.change is :marked(action) { action.name } else { "moved" })
+      .join(" ")
+  )
 }
 
 test "a tray needs an egg, and rows of one length" {

@@ -3,8 +3,12 @@
 // Rows count from the back of the tray, and positions from the left. Both start at 1.
 pub data Place { row: Int, position: Int }
 
+pub fn Place.text(self) -> Text { "row {@row}, position {@position}" }
+
 // A place in a named tray. Every entry in a history has one, so they share the name's text.
 pub data Spot { tray: Frozen<Text>, place: Place }
+
+pub fn Spot.text(self) -> Text { "tray {@tray.value}, {@place.text()}" }
 
 // An egg is named for the place where it was loaded.
 pub fn Place.egg_name(self) -> Text { "{@row}.{@position}" }
