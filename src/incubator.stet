@@ -1,14 +1,20 @@
 // All the trays and eggs, as the log's entries leave them.
+part moves
+
 import time
-import ./egg { Egg, Stamp, keeps_histories }
+import ./egg { Egg, Event, Stamp, gained, keeps_histories }
 import ./notation { Entry }
 import ./tray { Tray, can_load, can_set_up }
+import ./view { Place, Shape, Spot }
 
 pub type Rejection =
   | earlier_date(latest: time.Date)
   | already_loaded(tray: Text)
   | already_set_up(tray: Text)
   | not_loaded(tray: Text)
+  | same_tray(tray: Text)
+  | nothing_to_move(tray: Text)
+  | different_shapes(from: Text, from_shape: Shape, to: Text, to_shape: Shape)
   | in_tray(tray: Text, refusal: tray.Refusal)
 
 // The trays and the eggs are in the order of the log. An egg is kept after it's removed.
@@ -19,6 +25,15 @@ pub type Incubator {
 }
   claim every name, each in @trays {
     each.name.value == name and each.refers_to(@eggs) and each.batch_end <= @eggs.size
+  }
+
+  // Until it's removed, each egg is in the tray where its history leaves it, and in no other.
+  claim every id, each in @eggs {
+    not each.is_in_tray() or (@trays.get(each.last_tray()) is some(holder) and holder.has(id))
+  }
+
+  claim every name, each in @trays {
+    every id in 0..@eggs.size { not each.has(id) or @eggs[id].last_tray() == name }
   }
 
   // Each egg is in the batch of the tray where it was loaded, and in no other.
@@ -39,6 +54,7 @@ spec fn is_about(entry: Entry, name: Text) -> Bool {
   match entry {
     :date(_) => false
     :load(named, _) | :set_up(named, _) | :turn(named, _) | :row(named, _, _) => named == name
+    :move_all(from, to) => from == name or to == name
   }
 }
 
@@ -49,6 +65,7 @@ pub spec fn Incubator.allows(self, entry: Entry) -> Bool {
     :set_up(name, lengths) => not @trays.has(name) and can_set_up(lengths)
     :turn(name, _) => @trays.has(name)
     :row(name, row, codes) => @trays.get(name) is some(named) and named.can_write(@eggs, row, codes)
+    :move_all(from, to) => @can_move_all(from, to)
   }
 }
 
@@ -66,6 +83,7 @@ pub spec fn Incubator.is_after(self, before: Incubator, entry: Entry, line: Int)
     :row(name, row, codes) => before.trays.get(name) is some(was)
       and identical(@trays, before.trays)
       and was.has_written(before.eggs, @eggs, row, codes, stamp)
+    :move_all(from, to) => @is_after_move_all(before, from, to, stamp)
   }
 }
 
@@ -86,9 +104,9 @@ pub fn Incubator.apply(edit self, entry: Entry, line: Int) {
     is_about(entry, name) or @trays.get(name) == (old @trays).get(name)
   }
 
-  // Only a load adds eggs, and only a row changes those that there are.
+  // Only a load adds eggs, and only a row or a move changes those that there are.
   claim entry is :load(_, _) or @eggs.size == (old @eggs).size
-  claim entry is :row(_, _, _) or (old @eggs).is_prefix_of(@eggs)
+  claim entry is :row(_, _, _) | :move_all(_, _) or (old @eggs).is_prefix_of(@eggs)
 
   // Nothing that was written about an egg is ever lost or rewritten, or recorded twice.
   claim keeps_histories(old @eggs, @eggs, Stamp { line, date: old @today })
@@ -117,6 +135,7 @@ pub fn Incubator.apply(edit self, entry: Entry, line: Int) {
       named = @trays.get(name) else fail Rejection.not_loaded(name)
       named.write_row(edit @eggs, row, codes, stamp) catch e { fail Rejection.in_tray(name, e) }
     }
+    :move_all(from, to) => @move_all(from, to, stamp)
   }
 }
 

@@ -2,13 +2,15 @@
 import ./incubator { Rejection }
 import ./notation { Unreadable }
 import ./tray { Code, Conflict, Refusal }
+import ./view { Shape, Spot }
 
 pub fn unreadable(reason: Unreadable) -> Text {
   match reason {
     :not_utf8 => "the line isn't UTF-8"
     :control_character => "the line has a control character"
     :hash_in_name => "a tray's name can't have a #: if this is a comment, put a space after the #"
-    :unknown_line => "expected a date, 'TRAY load ROWS', 'TRAY empty ROWS', 'TRAY turn DIRECTION' or 'TRAY ROW CODES'"
+    :unknown_line => "expected a date, 'TRAY load ROWS', 'TRAY empty ROWS', 'TRAY turn DIRECTION', "
+      + "'TRAY ROW CODES' or 'TRAY to TRAY'"
     :bad_date => "expected a real date, written as YYYY-MM-DD"
     :date_not_alone => "a date goes on a line of its own"
     :bad_layout(char) => "'{char}' can't be loaded: write o for an egg, and . for a gap"
@@ -24,6 +26,12 @@ pub fn rejection(reason: Rejection) -> Text {
     :already_loaded(name) => "tray {name} is already loaded: give a new batch a new name"
     :already_set_up(name) => "tray {name} is already set up: give a new tray a new name"
     :not_loaded(name) => "tray {name} hasn't been loaded or set up"
+    :same_tray(name) => "tray {name} can't be moved into itself"
+    :nothing_to_move(name) => "tray {name} holds no eggs to move"
+    :different_shapes(from, from_shape, to, to_shape) => {
+      source = "tray {from} has {shape_text(from_shape)}"
+      "as they face now, {source}, but tray {to} has {shape_text(to_shape)}"
+    }
     :in_tray(name, refusal) => tray_refusal(name, refusal)
   }
 }
@@ -39,25 +47,38 @@ fn tray_refusal(name: Str, refusal: Refusal) -> Text {
       positions = shape.positions.with_noun("position")
       "found {codes.with_noun("code")}, but as tray {name} faces now, a row has {positions}"
     }
-    :conflict(place, code, conflict) => {
-      position = "tray {name}, {place.text()}"
-      "{position} is marked {code_meaning(code)}, but {known_fact(code, conflict)}"
+    :conflict(place, code, conflict) =>
+      "tray {name}, {place.text()} {code_meaning(code)}, but {known_fact(name, code, conflict)}"
+  }
+}
+
+fn shape_text(shape: Shape) -> Text { "{shape.rows.with_noun("row")} of {shape.positions}" }
+
+fn code_meaning(code: Code) -> Text {
+  match code {
+    :empty => "is marked empty"
+    :unchecked => "is marked as an unchecked egg"
+    :entry(action) => "is marked {action.name}"
+    :put_down => "is given an egg"
+  }
+}
+
+fn known_fact(tray: Str, code: Code, conflict: Conflict) -> Text {
+  match conflict {
+    :never_loaded => "no egg was loaded there"
+    :moved_away(loaded_at, line) => "{egg_in(tray, loaded_at)} was moved away on line {line}"
+    :ruled_out(loaded_at, mark) => {
+      egg = egg_in(tray, loaded_at)
+      if code is :empty { return "{egg} is there: mark it r when it's taken out" }
+      if code is :put_down { return "{egg} is already there" }
+      verb = if mark.action is :removed { "was" } else { "was marked" }
+      "{egg} {verb} {mark.action.name} on line {mark.line}"
     }
   }
 }
 
-fn code_meaning(code: Code) -> Str {
-  match code {
-    :empty => "empty"
-    :unchecked => "as an unchecked egg"
-    :entry(action) => action.name
-  }
-}
-
-fn known_fact(code: Code, conflict: Conflict) -> Text {
-  :ruled_out(loaded_at, mark) = conflict else return "no egg was loaded there"
+// Names an egg, in a message about `tray`.
+fn egg_in(tray: Str, loaded_at: Spot) -> Text {
   egg = "egg {loaded_at.place.egg_name()}"
-  if code is :empty { return "{egg} is there: mark it r when it's taken out" }
-  verb = if mark.action is :removed { "was" } else { "was marked" }
-  "{egg} {verb} {mark.action.name} on line {mark.line}"
+  if loaded_at.tray.value == tray { egg } else { "{egg} from tray {loaded_at.tray.value}" }
 }

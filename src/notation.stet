@@ -10,6 +10,7 @@ pub type Entry =
   | set_up(tray: Text, lengths: List<Size>)
   | turn(tray: Text, turn: Turn)
   | row(tray: Text, row: Int, codes: List<Code>)
+  | move_all(from: Text, to: Text)
 
 pub type Unreadable =
   | not_utf8
@@ -49,6 +50,7 @@ pub fn parse_line(line: [u8]) -> Entry? {
     [_, "empty", ..] => :set_up(first, words[2..].map(row => parse_empty_row(row)))
     [_, "turn", turn] => :turn(first, Turn.from_name(turn) else fail Unreadable.bad_turn)
     [_, "turn", ..] => fail Unreadable.bad_turn
+    [_, "to", target] => :move_all(first, as_seen(target))
     [_, number, codes] => {
       row = number.parse_digits(10) else fail Unreadable.unknown_line
       :row(first, row, codes.char_list().map(char => parse_code(char)))

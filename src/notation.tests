@@ -5,6 +5,7 @@ test "each kind of line" {
   expect parse_line("A turn cw") == :turn("A", :cw)
   expect parse_line("A turn ccw") == :turn("A", :ccw)
   expect parse_line("A turn half") == :turn("A", :half)
+  expect parse_line("A to H") == :move_all("A", "H")
   expect parse_line("A 12 dixhr-.") == :row("A", 12, [
     :entry(:developing),
     :entry(:infertile),
@@ -32,13 +33,15 @@ test "a comment needs a space after its # only if it would read as a load" {
 }
 
 test "a tray's name is any word but a date" {
-  name = each("7", "load", "turn", "empty", "Hühner")
+  name = each("7", "load", "turn", "empty", "to", "Hühner")
   expect parse_line("{name} load o") == :load(name, [[true]])
+  expect parse_line("{name} to {name}") == :move_all(name, name)
   expect parse_line("2027-03-01 load o") fails :date_not_alone
 }
 
-test "only a line's first word may hide an invisible character" {
+test "only a name or a date may hide an invisible character" {
   expect parse_line("\u{feff}A\u{a0}1\u{3000}h") == :row("A", 1, [:entry(:hatched)])
+  expect parse_line("A to \u{200b}Hu\u{308}hner") == :move_all("A", "Hühner")
   expect parse_line("A load o\u{200b}o") fails :bad_layout('\u{200b}')
   expect parse_line("A 1 d\u{ad}d") fails :bad_code('\u{ad}')
   expect parse_line(each("\u{200b} load o", "All\u{a0}trays load o")) fails :unknown_line

@@ -1,14 +1,17 @@
 // A tray's positions, and which egg each one has. A position goes by where it was when the tray was
-// new, and an egg by its index in the incubator's `eggs`, so neither a turn nor a removal moves
-// anything.
+// new, and an egg by its index in the incubator's `eggs`, so only a move changes which egg a
+// position has.
 import ./egg { Action, Egg, Event, Mark, Stamp, gained, keeps_histories, may_follow }
 import ./view { Place, Shape, Spot, Turn, View, carries, no_position_is_hidden }
 
 // What the keeper wrote for one position.
-pub type Code = empty | unchecked | entry(Action)
+pub type Code = empty | unchecked | entry(Action) | put_down
 
 // Why a code can't be true of its position.
-pub type Conflict = never_loaded | ruled_out(loaded_at: Spot, by_mark: Mark)
+pub type Conflict =
+  | never_loaded
+  | ruled_out(loaded_at: Spot, by_mark: Mark)
+  | moved_away(loaded_at: Spot, line: Int)
 
 pub type Refusal =
   | no_eggs
@@ -18,10 +21,14 @@ pub type Refusal =
   | wrong_length(shape: Shape, codes: Int)
   | conflict(place: Place, code: Code, conflict: Conflict)
 
+data Departure { id: Size, line: Int }
+
 pub type Tray {
   pub readonly name: Frozen<Text>,
   pub readonly view: View,
   slots: Map<Place, Size>,
+  // The last egg to be moved out of each position. It only explains a position that has no slot.
+  departures: Map<Place, Departure> = Map(),
   // The eggs that were loaded here have the ids `batch_start..batch_end`.
   pub readonly batch_start: Size,
   pub readonly batch_end: Size,
@@ -179,9 +186,9 @@ pub fn Tray.turn(edit self, turn: Turn) {
 }
 
 spec fn is_possible(code: Code, found: Egg?) -> Bool {
-  some(egg) = found else return code is :empty
+  some(egg) = found else return code is :empty | :put_down
   match code {
-    :empty => not egg.is_in_tray()
+    :empty | :put_down => not egg.is_in_tray()
     :unchecked => egg.is_in_tray()
     :entry(action) => may_follow(egg.latest.action, action)
   }
@@ -190,15 +197,26 @@ spec fn is_possible(code: Code, found: Egg?) -> Bool {
 fn Tray.conflict(self, eggs: [Egg], place: Place, code: Code) -> Conflict? {
   claim (result is none) == is_possible(code, @egg_at(eggs, place))
 
-  id = @id_at(place) else return if code is :empty { none } else { :never_loaded }
+  id = @id_at(place) else {
+    if code is :empty | :put_down { return none }
+    departure = @departures.get(@view.home(place)) else return :never_loaded
+    return :moved_away(eggs[departure.id].loaded_at(), departure.line)
+  }
+
   egg = eggs[id]
   fits = match code {
-    :empty => not egg.is_in_tray()
+    :empty | :put_down => not egg.is_in_tray()
     :unchecked => egg.is_in_tray()
     :entry(action) => may_follow(egg.latest.action, action)
   }
 
   if fits { none } else { :ruled_out(egg.loaded_at(), egg.latest) }
+}
+
+pub fn Tray.check(self, eggs: [Egg], place: Place, code: Code) {
+  claim succeeds == is_possible(code, @egg_at(eggs, place))
+
+  if @conflict(eggs, place, code) is some(conflict) { fail Refusal.conflict(place, code, conflict) }
 }
 
 // Says whether the row fits the tray as it faces now, and every code in it is possible.
@@ -245,12 +263,7 @@ pub fn Tray.write_row(self, edit eggs: List<Egg>, row: Int, codes: [Code], stamp
   shape = @view.shape()
   if not (1 <= row <= shape.rows) { fail Refusal.no_such_row(shape) }
   if codes.size != shape.positions { fail Refusal.wrong_length(shape, codes.size) }
-  for index, code in codes {
-    place = Place { row, position: index + 1 }
-    if @conflict(eggs, place, code) is some(conflict) {
-      fail Refusal.conflict(place, code, conflict)
-    }
-  }
+  for index, code in codes { @check(eggs, Place { row, position: index + 1 }, code) }
 
   for index, code in codes {
     // The entries so far have landed, and no other egg has changed.
@@ -261,4 +274,38 @@ pub fn Tray.write_row(self, edit eggs: List<Egg>, row: Int, codes: [Code], stamp
     id = @id_at(place) else panic("an entry with no conflict has an egg")
     eggs[id].record(action, stamp, @spot(place))
   }
+}
+
+// Says whether an egg is really there, and hasn't been removed.
+pub fn Tray.is_occupied(self, eggs: [Egg], place: Place) -> Bool {
+  @id_at(place) is some(id) and eggs[id].is_in_tray()
+}
+
+pub fn Tray.occupied_places(self, eggs: [Egg]) -> List<Place> {
+  var places = List<Place>()
+  for row in 1..=@view.shape().rows {
+    for position in 1..=@view.shape().positions {
+      place = Place { row, position }
+      if @is_occupied(eggs, place) { places.push(place) }
+    }
+  }
+
+  places
+}
+
+// Takes the eggs out of these places, and returns them in the same order.
+pub fn Tray.lift(edit self, places: [Place], line: Int) -> List<Size> {
+  var ids = List<Size>()
+  for place in places {
+    home = @view.home(place)
+    id = @slots.swap_remove(home) else panic("a place that's lifted from has an egg")
+    @departures[home] = Departure { id, line }
+    ids.push(id)
+  }
+
+  ids
+}
+
+pub fn Tray.put_down(edit self, places: [Place], ids: [Size]) {
+  for index, place in places { @slots[@view.home(place)] = ids[index] }
 }
