@@ -3,8 +3,8 @@ part moves
 
 import time
 import ./egg { Egg, Event, Stamp, gained, keeps_histories }
-import ./notation { Entry }
-import ./tray { Tray, can_load, can_set_up }
+import ./notation { Entry, Half }
+import ./tray { Code, Tray, can_load, can_set_up }
 import ./view { Place, Shape, Spot }
 
 pub type Rejection =
@@ -12,6 +12,7 @@ pub type Rejection =
   | already_loaded(tray: Text)
   | already_set_up(tray: Text)
   | not_loaded(tray: Text)
+  | unmatched_move(lifted: Int, put_down: Int)
   | same_tray(tray: Text)
   | nothing_to_move(tray: Text)
   | different_shapes(from: Text, from_shape: Shape, to: Text, to_shape: Shape)
@@ -54,6 +55,7 @@ spec fn is_about(entry: Entry, name: Text) -> Bool {
   match entry {
     :date(_) => false
     :load(named, _) | :set_up(named, _) | :turn(named, _) | :row(named, _, _) => named == name
+    :move(from, to) => from.tray == name or to.tray == name
     :move_all(from, to) => from == name or to == name
   }
 }
@@ -65,6 +67,7 @@ pub spec fn Incubator.allows(self, entry: Entry) -> Bool {
     :set_up(name, lengths) => not @trays.has(name) and can_set_up(lengths)
     :turn(name, _) => @trays.has(name)
     :row(name, row, codes) => @trays.get(name) is some(named) and named.can_write(@eggs, row, codes)
+    :move(from, to) => @can_move(from, to)
     :move_all(from, to) => @can_move_all(from, to)
   }
 }
@@ -83,6 +86,7 @@ pub spec fn Incubator.is_after(self, before: Incubator, entry: Entry, line: Int)
     :row(name, row, codes) => before.trays.get(name) is some(was)
       and identical(@trays, before.trays)
       and was.has_written(before.eggs, @eggs, row, codes, stamp)
+    :move(from, to) => @is_after_move(before, from, to, stamp)
     :move_all(from, to) => @is_after_move_all(before, from, to, stamp)
   }
 }
@@ -106,7 +110,7 @@ pub fn Incubator.apply(edit self, entry: Entry, line: Int) {
 
   // Only a load adds eggs, and only a row or a move changes those that there are.
   claim entry is :load(_, _) or @eggs.size == (old @eggs).size
-  claim entry is :row(_, _, _) | :move_all(_, _) or (old @eggs).is_prefix_of(@eggs)
+  claim entry is :row(_, _, _) | :move(_, _) | :move_all(_, _) or (old @eggs).is_prefix_of(@eggs)
 
   // Nothing that was written about an egg is ever lost or rewritten, or recorded twice.
   claim keeps_histories(old @eggs, @eggs, Stamp { line, date: old @today })
@@ -135,6 +139,7 @@ pub fn Incubator.apply(edit self, entry: Entry, line: Int) {
       named = @trays.get(name) else fail Rejection.not_loaded(name)
       named.write_row(edit @eggs, row, codes, stamp) catch e { fail Rejection.in_tray(name, e) }
     }
+    :move(from, to) => @move(from, to, stamp)
     :move_all(from, to) => @move_all(from, to, stamp)
   }
 }

@@ -183,7 +183,7 @@ test "a line that can't be read is reported with its reason" with scenarios {
     expect_refusal(
       "A",
       "expected a date, 'TRAY load ROWS', 'TRAY empty ROWS', 'TRAY turn DIRECTION', "
-        + "'TRAY ROW CODES' or 'TRAY to TRAY'",
+        + "'TRAY ROW CODES', 'TRAY ROW CODES to TRAY ROW CODES' or 'TRAY to TRAY'",
     )
     expect_refusal("2027-02-29", "expected a real date, written as YYYY-MM-DD")
     expect_refusal("2027-03-01 A load o", "a date goes on a line of its own")

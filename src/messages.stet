@@ -10,13 +10,16 @@ pub fn unreadable(reason: Unreadable) -> Text {
     :control_character => "the line has a control character"
     :hash_in_name => "a tray's name can't have a #: if this is a comment, put a space after the #"
     :unknown_line => "expected a date, 'TRAY load ROWS', 'TRAY empty ROWS', 'TRAY turn DIRECTION', "
-      + "'TRAY ROW CODES' or 'TRAY to TRAY'"
+      + "'TRAY ROW CODES', 'TRAY ROW CODES to TRAY ROW CODES' or 'TRAY to TRAY'"
     :bad_date => "expected a real date, written as YYYY-MM-DD"
     :date_not_alone => "a date goes on a line of its own"
     :bad_layout(char) => "'{char}' can't be loaded: write o for an egg, and . for a gap"
     :not_empty(char) => "'{char}' can't be in an empty tray: write . for each position"
     :bad_turn => "a turn is cw, ccw or half"
     :bad_code(char) => "'{char}' isn't a code: the codes are d i x h r - and ."
+    :m_outside_move => "an m needs somewhere to go: write 'TRAY ROW CODES to TRAY ROW CODES'"
+    :bad_receiving_code(char) =>
+      "'{char}' can't be in a receiving row: the codes there are m - and ."
   }
 }
 
@@ -26,6 +29,10 @@ pub fn rejection(reason: Rejection) -> Text {
     :already_loaded(name) => "tray {name} is already loaded: give a new batch a new name"
     :already_set_up(name) => "tray {name} is already set up: give a new tray a new name"
     :not_loaded(name) => "tray {name} hasn't been loaded or set up"
+    :unmatched_move(0, 0) =>
+      "no egg is moved: write m where each is lifted, and where it's put down"
+    :unmatched_move(lifted, put_down) =>
+      "the move lifts {lifted.with_noun("egg")}, but puts down {put_down}"
     :same_tray(name) => "tray {name} can't be moved into itself"
     :nothing_to_move(name) => "tray {name} holds no eggs to move"
     :different_shapes(from, from_shape, to, to_shape) => {
@@ -59,6 +66,7 @@ fn code_meaning(code: Code) -> Text {
     :empty => "is marked empty"
     :unchecked => "is marked as an unchecked egg"
     :entry(action) => "is marked {action.name}"
+    :lifted => "has an egg lifted from it"
     :put_down => "is given an egg"
   }
 }

@@ -10,7 +10,11 @@ pub type Entry =
   | set_up(tray: Text, lengths: List<Size>)
   | turn(tray: Text, turn: Turn)
   | row(tray: Text, row: Int, codes: List<Code>)
+  | move(from: Half, to: Half)
   | move_all(from: Text, to: Text)
+
+// One side of a move's `to`.
+pub data Half { tray: Text, row: Int, codes: List<Code> }
 
 pub type Unreadable =
   | not_utf8
@@ -23,6 +27,8 @@ pub type Unreadable =
   | not_empty(Char)
   | bad_turn
   | bad_code(Char)
+  | m_outside_move
+  | bad_receiving_code(Char)
 
 // Returns none for a line that's blank, or only a comment.
 pub fn parse_line(line: [u8]) -> Entry? {
@@ -51,10 +57,20 @@ pub fn parse_line(line: [u8]) -> Entry? {
     [_, "turn", turn] => :turn(first, Turn.from_name(turn) else fail Unreadable.bad_turn)
     [_, "turn", ..] => fail Unreadable.bad_turn
     [_, "to", target] => :move_all(first, as_seen(target))
-    [_, number, codes] => {
-      row = number.parse_digits(10) else fail Unreadable.unknown_line
-      :row(first, row, codes.char_list().map(char => parse_code(char)))
-    }
+    [_, row, codes] => :row(first, parse_row(row), codes.char_list().map(char => parse_code(char)))
+    [_, from_row, lifting, "to", target, to_row, receiving] => :move(
+      Half {
+        tray: first,
+        row: parse_row(from_row),
+        codes: lifting.char_list()
+          .map(char => if char == 'm' { :lifted } else { parse_code(char) }),
+      },
+      Half {
+        tray: as_seen(target),
+        row: parse_row(to_row),
+        codes: receiving.char_list().map(char => parse_receiving_code(char)),
+      },
+    )
     else => fail Unreadable.unknown_line
   }
 }
@@ -100,6 +116,8 @@ fn parse_empty_row(row: Str) -> Size {
   row.size
 }
 
+fn parse_row(number: Str) -> Int { number.parse_digits(10) else fail Unreadable.unknown_line }
+
 fn parse_code(char: Char) -> Code {
   match char {
     'd' => :entry(:developing)
@@ -109,6 +127,16 @@ fn parse_code(char: Char) -> Code {
     'r' => :entry(:removed)
     '-' => :unchecked
     '.' => :empty
+    'm' => fail Unreadable.m_outside_move
     else => fail Unreadable.bad_code(char)
+  }
+}
+
+fn parse_receiving_code(char: Char) -> Code {
+  match char {
+    'm' => :put_down
+    '-' => :unchecked
+    '.' => :empty
+    else => fail Unreadable.bad_receiving_code(char)
   }
 }

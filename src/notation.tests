@@ -5,6 +5,10 @@ test "each kind of line" {
   expect parse_line("A turn cw") == :turn("A", :cw)
   expect parse_line("A turn ccw") == :turn("A", :ccw)
   expect parse_line("A turn half") == :turn("A", :half)
+  expect parse_line("A 1 mr-. to H 2 .m-") == :move(
+    Half { tray: "A", row: 1, codes: [:lifted, :entry(:removed), :unchecked, :empty] },
+    Half { tray: "H", row: 2, codes: [:empty, :put_down, :unchecked] },
+  )
   expect parse_line("A to H") == :move_all("A", "H")
   expect parse_line("A 12 dixhr-.") == :row("A", 12, [
     :entry(:developing),
@@ -41,6 +45,7 @@ test "a tray's name is any word but a date" {
 
 test "only a name or a date may hide an invisible character" {
   expect parse_line("\u{feff}A\u{a0}1\u{3000}h") == :row("A", 1, [:entry(:hatched)])
+  expect parse_line("A 1 m to \u{200b}Hu\u{308}hner 1 m") == parse_line("A 1 m to Hühner 1 m")
   expect parse_line("A to \u{200b}Hu\u{308}hner") == :move_all("A", "Hühner")
   expect parse_line("A load o\u{200b}o") fails :bad_layout('\u{200b}')
   expect parse_line("A 1 d\u{ad}d") fails :bad_code('\u{ad}')
@@ -53,6 +58,9 @@ test "a line that can't be read is refused" {
   expect parse_line(each("2027-02-29", "1/3/27")) fails :bad_date
   expect parse_line("A load oo 3") fails :bad_layout('3')
   expect parse_line(each("A turn", "A turn left", "A turn cw cw")) fails :bad_turn
+  expect parse_line(
+    each("A 1 m to H", "A to H 1 m", "A 1 m to H x m", "A 1 m on H 1 m")
+  ) fails :unknown_line
   expect parse_line("A 1 dé") fails :bad_code('é')
   expect parse_line(
     each("A", "A 1", "A 1 dd dd", "A -1 d", "A 99999999999999999999 d")

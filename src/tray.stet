@@ -4,8 +4,9 @@
 import ./egg { Action, Egg, Event, Mark, Stamp, gained, keeps_histories, may_follow }
 import ./view { Place, Shape, Spot, Turn, View, carries, no_position_is_hidden }
 
-// What the keeper wrote for one position.
-pub type Code = empty | unchecked | entry(Action) | put_down
+// What the keeper wrote for one position. An m is `lifted` in a move's left half, and `put_down` in
+// its right half.
+pub type Code = empty | unchecked | entry(Action) | lifted | put_down
 
 // Why a code can't be true of its position.
 pub type Conflict =
@@ -189,7 +190,7 @@ spec fn is_possible(code: Code, found: Egg?) -> Bool {
   some(egg) = found else return code is :empty | :put_down
   match code {
     :empty | :put_down => not egg.is_in_tray()
-    :unchecked => egg.is_in_tray()
+    :unchecked | :lifted => egg.is_in_tray()
     :entry(action) => may_follow(egg.latest.action, action)
   }
 }
@@ -206,7 +207,7 @@ fn Tray.conflict(self, eggs: [Egg], place: Place, code: Code) -> Conflict? {
   egg = eggs[id]
   fits = match code {
     :empty | :put_down => not egg.is_in_tray()
-    :unchecked => egg.is_in_tray()
+    :unchecked | :lifted => egg.is_in_tray()
     :entry(action) => may_follow(egg.latest.action, action)
   }
 
@@ -219,17 +220,107 @@ pub fn Tray.check(self, eggs: [Egg], place: Place, code: Code) {
   if @conflict(eggs, place, code) is some(conflict) { fail Refusal.conflict(place, code, conflict) }
 }
 
-// Says whether the row fits the tray as it faces now, and every code in it is possible.
-pub spec fn Tray.can_write(self, eggs: [Egg], row: Int, codes: [Code]) -> Bool {
-  1 <= row <= @view.shape().rows
-    and codes.size == @view.shape().positions
-    and every index in 0..codes.size {
-      is_possible(codes[index], @egg_at(eggs, Place { row, position: index + 1 }))
-    }
+// Says whether the row fits the tray as it faces now.
+spec fn Tray.fits(self, row: Int, codes: [Code]) -> Bool {
+  1 <= row <= @view.shape().rows and codes.size == @view.shape().positions
 }
 
-// Says whether `after` is `before` with each entry added to the egg that's seen at its place. Every
-// other egg is left alone, and none appears or disappears.
+fn Tray.check_fit(self, row: Int, codes: [Code]) {
+  claim succeeds == @fits(row, codes)
+
+  shape = @view.shape()
+  if not (1 <= row <= shape.rows) { fail Refusal.no_such_row(shape) }
+  if codes.size != shape.positions { fail Refusal.wrong_length(shape, codes.size) }
+}
+
+pub spec fn Tray.can_write(self, eggs: [Egg], row: Int, codes: [Code]) -> Bool {
+  @fits(row, codes) and every index in 0..codes.size {
+    is_possible(codes[index], @egg_at(eggs, Place { row, position: index + 1 }))
+  }
+}
+
+pub fn Tray.check_row(self, eggs: [Egg], row: Int, codes: [Code]) {
+  claim succeeds == @can_write(eggs, row, codes)
+
+  @check_fit(row, codes)
+  for index, code in codes { @check(eggs, Place { row, position: index + 1 }, code) }
+}
+
+// This is `can_write`, once the eggs that `left_half` lifts or removes are out of the row.
+pub spec fn Tray.can_receive(
+  self,
+  eggs: [Egg],
+  row: Int,
+  codes: [Code],
+  left_half: [Code],
+) -> Bool {
+  @fits(row, codes) and every index in 0..codes.size {
+    is_gone = left_half.get(index) is some(:lifted | :entry(:removed))
+    place = Place { row, position: index + 1 }
+    is_possible(codes[index], if is_gone { none } else { @egg_at(eggs, place) })
+  }
+}
+
+// Checks a move's right half. `left_half` is empty unless it's about the same row, and has been
+// checked but hasn't taken effect.
+pub fn Tray.check_receiving_row(
+  self,
+  eggs: [Egg],
+  row: Int,
+  codes: [Code],
+  left_half: [Code],
+  line: Int,
+) {
+  claim succeeds == @can_receive(eggs, row, codes, left_half)
+
+  @check_fit(row, codes)
+  for index, code in codes {
+    place = Place { row, position: index + 1 }
+    left = left_half.get(index)
+    if left is not some(:lifted | :entry(:removed)) {
+      @check(eggs, place, code)
+    } else if code is not :empty | :put_down {
+      id = @id_at(place) else panic("the left half found an egg there")
+      fail Refusal.conflict(
+        place,
+        code,
+        if left is some(:lifted) {
+          :moved_away(eggs[id].loaded_at(), line)
+        } else {
+          :ruled_out(eggs[id].loaded_at(), Mark { action: :removed, line })
+        },
+      )
+    }
+  }
+}
+
+// Says whether each of the row's entries has been added to the egg that's seen at its place.
+pub spec fn Tray.has_entries(
+  self,
+  before: [Egg],
+  after: [Egg],
+  row: Int,
+  codes: [Code],
+  stamp: Stamp,
+) -> Bool {
+  every index, code in codes {
+    if code is :entry(action) {
+      place = Place { row, position: index + 1 }
+      event = Event { change: :marked(action), stamp, seen_at: @spot(place) }
+      gained(@egg_at(before, place), @egg_at(after, place), event)
+    }
+  }
+}
+
+// Says whether the row has an entry for this egg.
+pub spec fn Tray.marks(self, id: Int, row: Int, codes: [Code]) -> Bool {
+  any index, code in codes {
+    code is :entry(_) and @id_at(Place { row, position: index + 1 }) == id
+  }
+}
+
+// Says whether `after` is `before` with the row's entries. Every other egg is left alone, and none
+// appears or disappears.
 pub spec fn Tray.has_written(
   self,
   before: [Egg],
@@ -239,18 +330,8 @@ pub spec fn Tray.has_written(
   stamp: Stamp,
 ) -> Bool {
   after.size == before.size
-    and every index, code in codes {
-      place = Place { row, position: index + 1 }
-      if code is :entry(action) {
-        event = Event { change: :marked(action), stamp, seen_at: @spot(place) }
-        gained(@egg_at(before, place), @egg_at(after, place), event)
-      }
-    }
-    and every id in 0..before.size {
-      after[id] == before[id] or any index, code in codes {
-        code is :entry(_) and @id_at(Place { row, position: index + 1 }) == id
-      }
-    }
+    and @has_entries(before, after, row, codes, stamp)
+    and every id in 0..before.size { after[id] == before[id] or @marks(id, row, codes) }
 }
 
 // Records one code for each position of a row, as the tray faces now.
@@ -260,10 +341,13 @@ pub fn Tray.write_row(self, edit eggs: List<Egg>, row: Int, codes: [Code], stamp
   claim if succeeds { @has_written(old eggs, eggs, row, codes, stamp) }
   claim keeps_histories(old eggs, eggs, stamp)
 
-  shape = @view.shape()
-  if not (1 <= row <= shape.rows) { fail Refusal.no_such_row(shape) }
-  if codes.size != shape.positions { fail Refusal.wrong_length(shape, codes.size) }
-  for index, code in codes { @check(eggs, Place { row, position: index + 1 }, code) }
+  @check_row(eggs, row, codes)
+  @record_row(edit eggs, row, codes, stamp)
+}
+
+pub fn Tray.record_row(self, edit eggs: List<Egg>, row: Int, codes: [Code], stamp: Stamp) {
+  proved require @can_write(eggs, row, codes)
+  claim @has_written(old eggs, eggs, row, codes, stamp)
 
   for index, code in codes {
     // The entries so far have landed, and no other egg has changed.
