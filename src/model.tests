@@ -10,6 +10,7 @@ table Mark   | code: Str {
   dead       | "x"
   hatched    | "h"
   removed    | "r"
+  moved      | "m"
   unchecked  | "-"
   empty      | "."
 }
@@ -57,6 +58,21 @@ table Noise     | text: Str              | is_possible: Bool {
 // These are ways to spoil a row that's otherwise right.
 type Slip = row_zero | row_past_front | code_missing | code_extra
 
+// This replaces one code of a move, which may or may not make it impossible.
+type Typo { is_on_left: Bool, position: Side, mark: Mark }
+
+// The bits of `lifts` say which eggs to lift, and `seed` chooses the gaps that they go into.
+type Move {
+  from: Name,
+  from_row: Side,
+  marks: [Mark; max_side],
+  lifts: u16,
+  to: Name,
+  to_row: Side,
+  seed: u16,
+  typo: Typo?,
+}
+
 // A row has a mark for each position. With `is_careful`, the keeper only writes the possible ones.
 type Step =
   | load(Name, Layout)
@@ -64,16 +80,18 @@ type Step =
   | turn(Name, Direction)
   | write(Name, row: Side, marks: [Mark; max_side], is_careful: Bool)
   | miswrite(Name, Slip)
+  | move(Move)
+  | move_all(from: Name, to: Name)
   | date(Day)
   | noise(Noise)
 
 // When a line was written.
 type When { date: Text, line: Int }
 
-type ModelEgg { name: Text, marks: List<Mark>, history: List<Text> }
+type ModelEgg { name: Text, loaded_in: Name, marks: List<Mark>, history: List<Text> }
 
-// The grid holds indexes into `eggs`.
-type ModelTray { grid: List<List<Int?>>, eggs: List<ModelEgg> }
+// The grid holds indexes into the keeper's `eggs`.
+type ModelTray { grid: List<List<Int?>> }
 
 fn ModelEgg.outcome(self) -> Text {
   outcomes: List<Mark> = [:hatched, :infertile, :dead, :removed]
@@ -90,53 +108,58 @@ fn ModelTray.turn_clockwise(edit self) {
   @grid = List.filled_by(grid[0].size, column => grid.reversed().map(row => row[column]))
 }
 
-fn ModelTray.allows(self, cell: Int?, mark: Mark) -> Bool {
-  index = cell else return mark is :empty
-  if mark is :empty { return false }
-  if mark is :unchecked | :removed { return true }
-  earlier = @eggs[index].marks
-  if mark is :infertile and earlier.has(:developing) { return false }
-  earlier.all(seen => seen is :developing or seen == mark)
+fn place_text(row: Int, at: Int) -> Text { "row {row + 1}, position {at + 1}" }
+
+fn ModelEgg.note(edit self, action: Str, place: Str, when: When) {
+  @history.push("{when.date} {action} {place} (line {when.line})")
 }
 
-// Returns the row's codes, and whether they were possible.
-fn ModelTray.write(
-  edit self,
-  row: Int,
-  wanted: [Mark],
-  is_careful: Bool,
-  when: When,
-) -> (Text, Bool) {
-  cells = copy @grid[row]
-  var marks = List<Mark>(), is_possible = true
-  for at, cell in cells {
-    if @allows(cell, wanted[at]) {
-      marks.push(wanted[at])
-    } else if is_careful {
-      marks.push(if cell is none { :empty } else { :unchecked })
-    } else {
-      marks.push(wanted[at])
-      is_possible = false
-    }
+fn codes(marks: [Mark]) -> Text { marks.map(mark => mark.code).join("") }
+
+fn plain_mark(cell: Int?) -> Mark {
+  if cell is none { :empty } else { :unchecked }
+}
+
+// An impossible line changes no tray.
+type Line { text: Text, is_possible: Bool }
+
+// The keeper handles the trays, and writes a line for each step.
+type Keeper {
+  trays: Map<Name, ModelTray> = Map(),
+  eggs: List<ModelEgg> = [],
+  today: Day? = none,
+  log: List<Line> = [],
+}
+
+fn Keeper.now(self) -> When {
+  When { date: if @today is some(day) { dates[day] } else { "no date" }, line: @log.size + 1 }
+}
+
+// The keeper carries on with an impossible step, and then puts everything back.
+fn Keeper.take_step(edit self, step: Step) {
+  (trays, eggs) = (copy @trays, copy @eggs)
+  line = match step {
+    :load(name, layout) => @load(name, layout)
+    :set_up(name, rows, positions) => @set_up(name, rows, positions)
+    :turn(name, direction) => @turn(name, direction)
+    :write(name, row, marks, is_careful) => @write(name, row, marks, is_careful)
+    :miswrite(name, slip) => @miswrite(name, slip)
+    :move(move) => @move(move)
+    :move_all(from, to) => @move_all(from, to)
+    :date(day) => @date(day)
+    :noise(noise) => Line { text: noise.text, is_possible: noise.is_possible }
   }
 
-  for at, mark in marks {
-    if is_possible and mark is not :unchecked and cells[at] is some(index) {
-      @eggs[index].marks.push(mark)
-      @eggs[index].history.push(history_line(mark.name, row, at, when))
-      if mark is :removed { @grid[row][at] = none }
-    }
+  if not line.is_possible {
+    @trays = trays
+    @eggs = eggs
   }
 
-  (marks.map(mark => mark.code).join(""), is_possible)
+  @log.push(line)
 }
 
-fn history_line(action: Str, row: Int, at: Int, when: When) -> Text {
-  "{when.date} {action} row {row + 1}, position {at + 1} (line {when.line})"
-}
-
-fn ModelTray.new(layout: Layout, when: When) -> ModelTray {
-  var tray = ModelTray { grid: [], eggs: [] }
+fn Keeper.load(edit self, name: Name, layout: Layout) -> Line {
+  var tray = ModelTray { grid: [] }, has_egg = false
   for row in 0..layout.rows {
     tray.grid.push([])
     for at in 0..layout.positions {
@@ -145,54 +168,24 @@ fn ModelTray.new(layout: Layout, when: When) -> ModelTray {
         continue
       }
 
-      tray.grid[row].push(tray.eggs.size)
-      history: List<Text> = [history_line("loaded", row, at, when)]
-      tray.eggs.push(ModelEgg { name: "{row + 1}.{at + 1}", marks: [], history })
+      var egg = ModelEgg { name: "{row + 1}.{at + 1}", loaded_in: name, marks: [], history: [] }
+      egg.note("loaded", place_text(row, at), @now())
+      tray.grid[row].push(@eggs.size)
+      @eggs.push(egg)
+      has_egg = true
     }
   }
 
-  tray
-}
-
-// An impossible line changes no tray.
-type Line { text: Text, is_possible: Bool }
-
-// The keeper handles the trays, and writes a line for each step.
-type Keeper { trays: Map<Name, ModelTray> = Map(), today: Day? = none, log: List<Line> = [] }
-
-fn Keeper.now(self) -> When {
-  When { date: if @today is some(day) { dates[day] } else { "no date" }, line: @log.size + 1 }
-}
-
-fn Keeper.take_step(edit self, step: Step) {
-  line = match step {
-    :load(name, layout) => @load(name, layout)
-    :set_up(name, rows, positions) => @set_up(name, rows, positions)
-    :turn(name, direction) => @turn(name, direction)
-    :write(name, row, marks, is_careful) => @write(name, row, marks, is_careful)
-    :miswrite(name, slip) => @miswrite(name, slip)
-    :date(day) => @date(day)
-    :noise(noise) => Line { text: noise.text, is_possible: noise.is_possible }
-  }
-
-  @log.push(line)
-}
-
-fn Keeper.load(edit self, name: Name, layout: Layout) -> Line {
-  tray = ModelTray(layout, @now())
   rows = tray.grid.map(row => row.map(cell => if cell is none { "." } else { "o" }).join(""))
-  is_possible = not @trays.has(name) and not tray.eggs.is_empty()
-  if is_possible { @trays[name] = tray }
+  is_possible = not @trays.has(name) and has_egg
+  @trays[name] = tray
   Line { text: "{name.word} load {rows.join(" ")}", is_possible }
 }
 
 fn Keeper.set_up(edit self, name: Name, rows: Side, positions: Side) -> Line {
   is_possible = not @trays.has(name)
   gaps: List<Int?> = List.filled(positions, none)
-  if is_possible {
-    @trays[name] = ModelTray { grid: List.filled(rows, gaps), eggs: [] }
-  }
-
+  @trays[name] = ModelTray { grid: List.filled(rows, gaps) }
   Line { text: "{name.word} empty{" {".".repeat(positions)}".repeat(rows)}", is_possible }
 }
 
@@ -204,23 +197,148 @@ fn Keeper.turn(edit self, name: Name, direction: Direction) -> Line {
   Line { text: "{name.word} turn {direction.name}", is_possible: @trays.has(name) }
 }
 
-fn Keeper.write(edit self, name: Name, row: Side, marks: [Mark], is_careful: Bool) -> Line {
+fn Keeper.allows(self, cell: Int?, mark: Mark) -> Bool {
+  index = cell else return mark is :empty
+  if mark is :empty { return false }
+  if mark is :unchecked | :removed | :moved { return true }
+  earlier = @eggs[index].marks
+  if mark is :infertile and earlier.has(:developing) { return false }
+  earlier.all(seen => seen is :developing or seen == mark)
+}
+
+// Returns the wanted marks where they're possible, apart from any m.
+fn Keeper.careful_marks(self, cells: [Int?], wanted: [Mark]) -> List<Mark> {
+  List.filled_by(cells.size, at => {
+    is_kept = wanted[at] is not :moved and @allows(cells[at], wanted[at])
+    if is_kept { wanted[at] } else { plain_mark(cells[at]) }
+  })
+}
+
+// Does all that the marks say except lifting, and returns whether they were possible.
+fn Keeper.mark(edit self, name: Name, row: Int, marks: [Mark]) -> Bool {
   when = @now()
-  edit tray = @trays.get(name) else return Line { text: "{name.word} {row} d", is_possible: false }
+  for at, mark in marks {
+    cell = @trays[name].grid[row][at]
+    if not @allows(cell, mark) { return false }
+    if mark is not :unchecked | :moved and cell is some(index) {
+      edit egg = @eggs[index]
+      tray = if egg.loaded_in == name { "" } else { "tray {name.word}, " }
+      egg.marks.push(mark)
+      egg.note(mark.name, tray + place_text(row, at), when)
+      if mark is :removed { @trays[name].grid[row][at] = none }
+    }
+  }
+
+  true
+}
+
+fn Keeper.write(edit self, name: Name, row: Side, wanted: [Mark], is_careful: Bool) -> Line {
+  tray = @trays.get(name) else return Line { text: "{name.word} {row} d", is_possible: false }
   index = row % tray.grid.size
-  (codes, is_possible) = tray.write(index, marks, is_careful, when)
-  Line { text: "{name.word} {index + 1} {codes}", is_possible }
+  cells = tray.grid[index]
+  marks = if is_careful { @careful_marks(cells, wanted) } else { copy wanted[..cells.size] }
+  is_possible = not marks.has(:moved) and @mark(name, index, marks)
+  Line { text: "{name.word} {index + 1} {codes(marks)}", is_possible }
+}
+
+// An egg in the keeper's hand, and where it came from.
+type Lifted { index: Int, from: Text }
+
+fn Keeper.lift(edit self, name: Name, row: Int, at: Int) -> Lifted? {
+  index = try @trays[name].grid[row][at].take()
+  Lifted { index, from: "tray {name.word}, {place_text(row, at)}" }
+}
+
+// Returns whether there was room.
+fn Keeper.put_down(edit self, egg: Lifted, name: Name, row: Int, at: Int) -> Bool {
+  when = @now()
+  @eggs[egg.index].note("moved", "{egg.from} to tray {name.word}, {place_text(row, at)}", when)
+  replace(edit @trays[name].grid[row][at], egg.index) is none
+}
+
+fn with_typo(take marks: List<Mark>, typo: Typo?, is_on_left: Bool) -> List<Mark> {
+  if typo is some(made) and made.is_on_left == is_on_left {
+    marks[made.position % marks.size] = made.mark
+  }
+
+  marks
+}
+
+fn Keeper.move(edit self, move: Move) -> Line {
+  (from, to) = (move.from, move.to)
+  if not (@trays.has(from) and @trays.has(to)) {
+    return Line { text: "{from.word} 1 m to {to.word} 1 m", is_possible: false }
+  }
+
+  from_row = move.from_row % @trays[from].grid.size
+  to_row = move.to_row % @trays[to].grid.size
+  cells = @trays[from].grid[from_row]
+  var left = @careful_marks(cells, move.marks)
+
+  // The keeper only lifts as many eggs as there will be room for.
+  is_same_row = from == to and from_row == to_row
+  room = if is_same_row { cells.size } else { @trays[to].grid[to_row].count(cell => cell is none) }
+  for at, cell in cells {
+    is_wanted = (Int(move.lifts) >> at) % 2 == 1 or move.marks[at] is :moved
+    if is_wanted and cell is not none and left.count(mark => mark is :moved) < room {
+      left[at] = :moved
+    }
+  }
+
+  left = with_typo(left, move.typo, true)
+  var is_possible = @mark(from, from_row, left), in_hand = Deque<Lifted>()
+  for at, mark in left {
+    if mark is :moved and @lift(from, from_row, at) is some(egg) { in_hand.push_back(egg) }
+  }
+
+  var right = @trays[to].grid[to_row].map(cell => plain_mark(cell)), rng = random.new(move.seed)
+  var order = List.filled_by(right.size, at => at)
+  rng.shuffle(edit order)
+  gaps = order.filter(at => right[at] is :empty)
+  for at in gaps.first_items(in_hand.size) { right[at] = :moved }
+  right = with_typo(right, move.typo, false)
+
+  is_possible = is_possible and right.has(:moved)
+  for at, mark in right {
+    is_right = if mark is :moved {
+      in_hand.pop_front() is some(egg) and @put_down(egg, to, to_row, at)
+    } else {
+      mark == plain_mark(@trays[to].grid[to_row][at])
+    }
+
+    is_possible = is_possible and is_right
+  }
+
+  text = "{from.word} {from_row + 1} {codes(left)} to {to.word} {to_row + 1} {codes(right)}"
+  Line { text, is_possible: is_possible and in_hand.is_empty() }
+}
+
+fn Keeper.move_all(edit self, from: Name, to: Name) -> Line {
+  refused = Line { text: "{from.word} to {to.word}", is_possible: false }
+  if from == to or not (@trays.has(from) and @trays.has(to)) { return refused }
+  lengths = @trays[from].grid.map(row => row.size)
+  if lengths != @trays[to].grid.map(row => row.size) { return refused }
+  var has_moved = false
+  for row, length in lengths {
+    for at in 0..length {
+      egg = @lift(from, row, at) else continue
+      if not @put_down(egg, to, row, at) { return refused }
+      has_moved = true
+    }
+  }
+
+  Line { ..refused, is_possible: has_moved }
 }
 
 fn Keeper.miswrite(self, name: Name, slip: Slip) -> Line {
   tray = @trays.get(name) else return Line { text: "{name.word} 0 d", is_possible: false }
   row = if slip is :row_past_front { tray.grid.size - 1 } else { 0 }
-  codes = tray.grid[row].map(cell => if cell is none { "." } else { "r" }).join("")
+  removals = tray.grid[row].map(cell => if cell is none { "." } else { "r" }).join("")
   rest = match slip {
-    :row_zero => "0 {codes}"
-    :row_past_front => "{tray.grid.size + 1} {codes}"
-    :code_missing => "1 {codes[..codes.size - 1]}"
-    :code_extra => "1 {codes}."
+    :row_zero => "0 {removals}"
+    :row_past_front => "{tray.grid.size + 1} {removals}"
+    :code_missing => "1 {removals[..removals.size - 1]}"
+    :code_extra => "1 {removals}."
   }
 
   Line { text: "{name.word} {rest}", is_possible: false }
@@ -242,22 +360,19 @@ fn totals_line(name: Str, eggs: [ModelEgg]) -> Text {
 
 // The report's lines, with single spaces between their words.
 fn Keeper.report(self) -> List<Text> {
-  var loaded = copy @trays
-  loaded.retain((_, tray) => not tray.eggs.is_empty())
-  if loaded.is_empty() { return ["No trays are loaded."] }
-
-  var lines = List<Text>(), all_eggs = List<ModelEgg>()
-  for name, tray in loaded {
+  var lines = List<Text>(), totals = List<Text>()
+  for name, _ in @trays {
+    eggs = @eggs.filter(egg => egg.loaded_in == name)
+    if eggs.is_empty() { continue }
     lines.push("Tray {name.word}")
-    for egg in tray.eggs { lines += ["Egg {egg.name}: {egg.outcome()}"] + egg.history }
+    for egg in eggs { lines += ["Egg {egg.name}: {egg.outcome()}"] + egg.history }
     lines.push("")
-    all_eggs.extend(tray.eggs)
+    totals.push(totals_line(name.word, eggs))
   }
 
-  lines.push("Tray Loaded Hatched Infertile Dead Removed Incubating Hatch rate")
-  for name, tray in loaded { lines.push(totals_line(name.word, tray.eggs)) }
-  if loaded.size > 1 { lines.push(totals_line("All trays", all_eggs)) }
-  lines
+  if totals.is_empty() { return ["No trays are loaded."] }
+  if totals.size > 1 { totals.push(totals_line("All trays", @eggs)) }
+  lines + ["Tray Loaded Hatched Infertile Dead Removed Incubating Hatch rate"] + totals
 }
 
 // The command has to refuse just the impossible lines. Once those are made comments, it has to
@@ -296,6 +411,7 @@ test "the command agrees with a tray that's really turned" (layout: SmallLayout,
     on_one_tray.push(match step {
       :turn(_, direction) => :turn(:upper, direction)
       :write(_, row, marks, is_careful) => :write(:upper, row, marks, is_careful)
+      :move(move) => :move(Move { ..move, from: :upper, to: :upper })
       else => step
     })
   }
@@ -314,31 +430,56 @@ test "the command agrees on several trays, with their lines interleaved" (
 
 fn one_of<T: Copy>(edit rng: random.Rng, items: [T]) -> T { items[rng.below(items.size)] }
 
-// Most positions go unchecked, so that eggs last through many turns. Dates stay close to `day`.
+fn likely_layout(edit rng: random.Rng, rows: Side, positions: Side) -> Layout {
+  var gaps: [u16; max_side] = [0; max_side]
+  for edit row in gaps { row = u16.wrap(rng.next() & rng.next()) }
+  Layout { rows, positions, gaps }
+}
+
+// Most positions go unchecked, so that eggs last through many turns.
+fn likely_marks(edit rng: random.Rng, chance: F64) -> [Mark; max_side] {
+  var marks: [Mark; max_side] = [:unchecked; max_side]
+  for edit mark in marks {
+    if rng.chance(chance) { mark = one_of(edit rng, Mark.all) }
+  }
+
+  marks
+}
+
+fn likely_move(edit rng: random.Rng, from: Name) -> Step {
+  typo = Typo {
+    is_on_left: rng.chance(0.5),
+    position: rng.between(1, max_side),
+    mark: one_of(edit rng, Mark.all),
+  }
+
+  :move(Move {
+    from,
+    from_row: rng.between(1, max_side),
+    marks: likely_marks(edit rng, 0.1),
+    lifts: u16.wrap(rng.next()),
+    to: one_of(edit rng, Name.all),
+    to_row: rng.between(1, max_side),
+    seed: u16.wrap(rng.next()),
+    typo: if rng.chance(0.2) { typo } else { none },
+  })
+}
+
+// Dates stay close to `day`.
 fn likely_step(edit rng: random.Rng, day: Day) -> Step {
   name = one_of(edit rng, Name.all)
-  match rng.below(20) {
+  match rng.below(24) {
     0 | 1 => {
-      var gaps: [u16; max_side] = [0; max_side]
-      for edit row in gaps { row = u16.wrap(rng.next() & rng.next()) }
-      :load(name, Layout {
-        rows: rng.between(1, max_side),
-        positions: rng.between(1, max_side),
-        gaps,
-      })
+      rows = rng.between(1, max_side)
+      positions = rng.between(1, max_side)
+      :load(name, likely_layout(edit rng, rows, positions))
     }
     2 => :date(rng.between(max(day - 1, 0), day))
     3 => :noise(one_of(edit rng, Noise.all))
     4 => :miswrite(name, one_of(edit rng, Slip.all))
     5..=9 => :turn(name, one_of(edit rng, Direction.all))
-    else => {
-      var marks: [Mark; max_side] = [:unchecked; max_side]
-      for edit mark in marks {
-        if rng.chance(0.3) { mark = one_of(edit rng, Mark.all) }
-      }
-
-      :write(name, rng.between(1, max_side), marks, rng.chance(0.9))
-    }
+    10..=13 => likely_move(edit rng, name)
+    else => :write(name, rng.between(1, max_side), likely_marks(edit rng, 0.3), rng.chance(0.9))
   }
 }
 
@@ -348,6 +489,28 @@ test "the command agrees on a long season" (seed: u32) with scenarios {
   var rng = random.new(seed), steps = List<Step>()
   for index in 0..length {
     steps.push(likely_step(edit rng, index * dates.size / length))
+  }
+
+  expect_agreement(steps)
+}
+
+// These trays can all be turned to one shape, which drawn trays seldom can.
+test "the command agrees on eggs that go back and forth" (layout: SmallLayout, seed: u32)
+    with scenarios {
+  var rng = random.new(seed)
+  var steps: List<Step> = [
+    :set_up(:keyword, layout.rows, layout.positions),
+    :load(:upper, likely_layout(edit rng, layout.rows, layout.positions)),
+    :set_up(:number, layout.positions, layout.rows),
+    :load(:lower, layout),
+  ]
+  for _ in 0..100 {
+    name = one_of(edit rng, Name.all)
+    steps.push(match rng.below(3) {
+      0 => :move_all(name, one_of(edit rng, Name.all))
+      1 => likely_move(edit rng, name)
+      else => likely_step(edit rng, 1)
+    })
   }
 
   expect_agreement(steps)
