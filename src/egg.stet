@@ -7,7 +7,8 @@ pub type Action = loaded | developing | infertile | dead | hatched | removed
 // Where an entry stands in the log. It has no date if no date line comes before it.
 pub data Stamp { line: Int, date: time.Date? }
 
-pub type Change = marked(Action) | moved(to: Spot)
+// The Box keeps every event small, and most of them aren't moves.
+pub type Change = marked(Action) | moved(to: Box<Spot>)
 
 // `seen_at` is where the egg was, as its tray faced that day. A move begins there.
 pub data Event { change: Change, stamp: Stamp, seen_at: Spot }
@@ -100,12 +101,12 @@ pub fn Egg.record(edit self, action: Action, stamp: Stamp, seen_at: Spot) {
 
 pub fn Egg.record_move(edit self, stamp: Stamp, from: Spot, to: Spot) {
   proved require @is_in_tray()
-  claim @history == old @history + [Event { change: :moved(to), stamp, seen_at: from }]
+  claim @history == old @history + [Event { change: :moved(Box.of(to)), stamp, seen_at: from }]
 
   // A move changes neither the egg's outcome nor what may be written about it.
   claim @outcome() == (old self).outcome() and @latest == old @latest
 
-  @history.push(Event { change: :moved(to), stamp, seen_at: from })
+  @history.push(Event { change: :moved(Box.of(to)), stamp, seen_at: from })
 }
 
 spec fn Egg.was(self, action: Action) -> Bool {

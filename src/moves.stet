@@ -13,7 +13,7 @@ spec fn Incubator.has_carried(
   before.id_at(source.tray.value, source.place) is some(id)
     and @id_at(target.tray.value, target.place) == id
     and gained(before.eggs.get(id), @eggs.get(id), Event {
-      change: :moved(target),
+      change: :moved(Box.of(target)),
       stamp,
       seen_at: source,
     })
