@@ -12,11 +12,11 @@ spec fn Incubator.has_carried(
 ) -> Bool {
   before.id_at(source.tray.value, source.place) is some(id)
     and @id_at(target.tray.value, target.place) == id
-    and gained(before.eggs.get(id), @eggs.get(id), Event {
-      change: :moved(Box.of(target)),
-      stamp,
-      seen_at: source,
-    })
+    and gained(before.eggs.get(id), @eggs.get(id), move_event(source, target, stamp))
+}
+
+spec fn move_event(from: Spot, to: Spot, stamp: Stamp) -> Event {
+  Event { change: :moved(Box.of(to)), stamp, seen_at: from }
 }
 
 spec fn Incubator.id_at(self, name: Str, place: Place) -> Size? {
@@ -75,6 +75,11 @@ spec fn Incubator.is_after_move(
 }
 
 fn Incubator.move(edit self, from: Half, to: Half, stamp: Stamp) {
+  claim succeeds == (old self).can_move(from, to)
+  claim if fails { identical(self, old self) }
+  claim if succeeds { @is_after_move(old self, from, to, stamp) }
+  claim @only_moved(old self, from.tray, to.tray, stamp)
+
   source = @trays.get(from.tray) else fail Rejection.not_loaded(from.tray)
   source.check_row(@eggs, from.row, from.codes) catch e { fail Rejection.in_tray(from.tray, e) }
 
@@ -92,16 +97,66 @@ fn Incubator.move(edit self, from: Half, to: Half, stamp: Stamp) {
   }
 
   source.record_row(edit @eggs, from.row, from.codes, stamp)
+  spec marked = self
+  prove every place in sources {
+    source.id_at(place) is some(id)
+      and not source.marks(id, from.row, from.codes)
+      and @eggs.get(id) == (old @eggs).get(id)
+  }
+
+  prove every place: Place {
+    sources.has(place) == has_code(from, from.tray, place, :lifted)
+  }
+
+  prove every place: Place {
+    targets.has(place) == has_code(to, to.tray, place, :put_down)
+  }
+
+  prove keeps_histories(old @eggs, @eggs, stamp)
+
   @carry(from.tray, sources, to.tray, targets, stamp)
+  prove every id in 0..@eggs.size {
+    if marked.trays[from.tray].marks(id, from.row, from.codes) {
+      @eggs[id] == marked.eggs[id]
+    } else {
+      marked.eggs[id] == (old @eggs)[id]
+    }
+  }
+
+  prove keeps_histories(old @eggs, @eggs, stamp)
+  prove marked.trays[from.tray].has_entries(old @eggs, @eggs, from.row, from.codes, stamp)
+  prove every index in 0..sources.size {
+    @has_carried(
+      old self,
+      marked.trays[from.tray].spot(sources[index]),
+      marked.trays[to.tray].spot(targets[index]),
+      stamp,
+    )
+  }
 }
 
+// Returns the places that have this code, from left to right.
 fn places_with(half: Half, wanted: Code) -> List<Place> {
+  claim lists_places(result, half.row, half.codes, wanted)
+
   var places = List<Place>()
   for index, code in half.codes {
+    invariant lists_places(places, half.row, half.codes[..index], wanted)
+
     if code == wanted { places.push(Place { row: half.row, position: index + 1 }) }
   }
 
   places
+}
+
+spec fn lists_places(places: [Place], row: Int, codes: [Code], wanted: Code) -> Bool {
+  places.size == codes.count_of(wanted)
+    and are_distinct(places)
+    and every place in places { place.row == row and codes.get(place.position - 1) == wanted }
+    and every index, code in codes {
+      code != wanted
+        or places.get(codes[..index].count_of(wanted)) == Place { row, position: index + 1 }
+    }
 }
 
 spec fn Incubator.can_move_all(self, from: Str, to: Str) -> Bool {
@@ -139,11 +194,17 @@ spec fn Incubator.is_after_move_all(
 }
 
 fn Incubator.move_all(edit self, from: Str, to: Str, stamp: Stamp) {
+  claim succeeds == (old self).can_move_all(from, to)
+  claim if fails { identical(self, old self) }
+  claim if succeeds { @is_after_move_all(old self, from, to, stamp) }
+  claim @only_moved(old self, from, to, stamp)
+
   source = @trays.get(from) else fail Rejection.not_loaded(from)
   target = @trays.get(to) else fail Rejection.not_loaded(to)
   if from == to { fail Rejection.same_tray(from) }
   places = source.occupied_places(@eggs)
   if places.is_empty() { fail Rejection.nothing_to_move(from) }
+  prove places.has(places[0]) and source.is_occupied(@eggs, places[0])
   if source.view.shape() != target.view.shape() {
     fail Rejection.different_shapes(from, source.view.shape(), to, target.view.shape())
   }
@@ -155,6 +216,19 @@ fn Incubator.move_all(edit self, from: Str, to: Str, stamp: Stamp) {
   @carry(from, places, to, places, stamp)
 }
 
+// Says whether a move has left alone the date, the trays' order and facing, and every other tray.
+spec fn Incubator.only_moved(self, before: Incubator, from: Str, to: Str, stamp: Stamp) -> Bool {
+  @today == before.today
+    and @trays.keys() == before.trays.keys()
+    and every name, was in before.trays {
+      @trays.get(name) is some(now)
+        and now.view == was.view
+        and (name == from or name == to or now == was)
+    }
+    and @eggs.size == before.eggs.size
+    and keeps_histories(before.eggs, @eggs, stamp)
+}
+
 // Every egg is lifted before any is put down, so the sources and the targets may overlap.
 fn Incubator.carry(
   edit self,
@@ -164,11 +238,106 @@ fn Incubator.carry(
   targets: [Place],
   stamp: Stamp,
 ) {
+  proved require @trays.has(from) and @trays.has(to)
+  proved require sources.size == targets.size and are_distinct(sources) and are_distinct(targets)
+  proved require every place in sources { @trays[from].is_occupied(@eggs, place) }
+  proved require every place in targets {
+    @trays[to].view.shape().has(place)
+      and (not @trays[to].is_occupied(@eggs, place) or (from == to and sources.has(place)))
+  }
+
+  claim @only_moved(old self, from, to, stamp)
+  claim every index in 0..sources.size {
+    source = (old @trays)[from].spot(sources[index])
+    @has_carried(old self, source, (old @trays)[to].spot(targets[index]), stamp)
+  }
+
+  claim every name: Text, place: Place {
+    (name == to and targets.has(place))
+      or @id_at(name, place)
+        == if name == from and sources.has(place) { none } else { (old self).id_at(name, place) }
+  }
+
+  claim every id, was in old @eggs {
+    @eggs.get(id) == was or any place in sources { (old self).id_at(from, place) == id }
+  }
+
   ids = @trays[from].lift(sources, stamp.line)
+  prove every id in ids {
+    (old @trays)[from].has(id)
+      and id < @eggs.size
+      and @eggs[id].is_in_tray()
+      and @eggs[id].last_tray() == from
+  }
+
+  prove every name, each in @trays {
+    every id: Size {
+      each.has(id) == ((old @trays)[name].has(id) and not ids.has(id))
+    }
+  }
+
+  spec lifted = @trays
+  prove every place in targets {
+    lifted[to].id_at(place) is not some(id) or (id < @eggs.size and not @eggs[id].is_in_tray())
+  }
+
   @trays[to].put_down(targets, ids)
-  source = @trays[from]
-  target = @trays[to]
+  prove every name, each in @trays {
+    every id: Size {
+      if each.has(id) {
+        if ids.has(id) { name == to } else { (old @trays)[name].has(id) }
+      }
+    }
+  }
+
+  prove every _, each in @trays {
+    every id: Size { not each.has(id) or id < @eggs.size }
+  }
+
+  prove every _, each in @trays { each.refers_to(@eggs) }
+  prove every name, each in old @trays {
+    every id in 0..@eggs.size {
+      if each.has(id) and @eggs[id].is_in_tray() and not ids.has(id) { @trays[name].has(id) }
+    }
+  }
+
+  record_moves(edit @eggs, ids, @trays[from], sources, @trays[to], targets, stamp)
+  prove every id in ids { @eggs[id].last_tray() == to and @trays[to].has(id) }
+  prove every id in 0..@eggs.size { @eggs[id].loaded_at() == (old @eggs)[id].loaded_at() }
+  prove keeps_histories(old @eggs, @eggs, stamp)
+}
+
+fn record_moves(
+  edit eggs: List<Egg>,
+  ids: [Size],
+  from: Tray,
+  sources: [Place],
+  to: Tray,
+  targets: [Place],
+  stamp: Stamp,
+) {
+  proved require ids.size == sources.size == targets.size and are_distinct(ids)
+  proved require every id in ids { id < eggs.size and eggs[id].is_in_tray() }
+  claim eggs.size == (old eggs).size
+  claim every index, id in ids {
+    gained(
+      (old eggs)[id],
+      eggs[id],
+      move_event(from.spot(sources[index]), to.spot(targets[index]), stamp),
+    )
+  }
+
+  claim every id, was in old eggs { ids.has(id) or eggs[id] == was }
+
   for index, id in ids {
-    @eggs[id].record_move(stamp, source.spot(sources[index]), target.spot(targets[index]))
+    invariant eggs.size == (old eggs).size
+    invariant every done in 0..index {
+      event = move_event(from.spot(sources[done]), to.spot(targets[done]), stamp)
+      gained((old eggs)[ids[done]], eggs[ids[done]], event)
+    }
+
+    invariant every other, was in old eggs { ids[..index].has(other) or eggs[other] == was }
+
+    eggs[id].record_move(stamp, from.spot(sources[index]), to.spot(targets[index]))
   }
 }

@@ -102,6 +102,26 @@ pub spec fn Tray.is_newly_loaded(self, eggs: [Egg], layout: [List<Bool>], stamp:
     }
 }
 
+// Says whether the slots and the eggs from `start` on pair up, by where each egg was loaded.
+spec fn loaded_so_far(
+  slots: Map<Place, Size>,
+  eggs: [Egg],
+  start: Size,
+  tray: Frozen<Text>,
+  stamp: Stamp,
+) -> Bool {
+  start <= eggs.size
+    and every place, id in slots {
+      start <= id < eggs.size and eggs[id].loaded_at().place == place
+    }
+    and every id in start..eggs.size {
+      place = eggs[id].loaded_at().place
+      slots.get(place) == id
+        and eggs[id].history
+          == [Event { change: :marked(:loaded), stamp, seen_at: Spot { tray, place } }]
+    }
+}
+
 // `layout` has a list for each row, which says whether each position holds an egg.
 pub fn Tray.load(name: Str, layout: [List<Bool>], stamp: Stamp, edit eggs: List<Egg>) -> Tray {
   claim succeeds == can_load(layout)
@@ -125,9 +145,12 @@ pub fn Tray.load(name: Str, layout: [List<Bool>], stamp: Stamp, edit eggs: List<
     invariant eggs.size
       == batch_start + layout[..row_index].sum(done => done.count(has_egg => has_egg))
 
+    invariant loaded_so_far(slots, eggs, batch_start, shared_name, stamp)
+
     spec in_earlier_rows = eggs.size
     for index, has_egg in row {
       invariant eggs.size == in_earlier_rows + row[..index].count(filled => filled)
+      invariant loaded_so_far(slots, eggs, batch_start, shared_name, stamp)
       invariant every home: Place {
         slots.has(home)
           == (is_filled(layout, home)
@@ -361,16 +384,32 @@ pub fn Tray.record_row(self, edit eggs: List<Egg>, row: Int, codes: [Code], stam
 }
 
 // Says whether an egg is really there, and hasn't been removed.
-pub fn Tray.is_occupied(self, eggs: [Egg], place: Place) -> Bool {
-  @id_at(place) is some(id) and eggs[id].is_in_tray()
+pub spec fn Tray.is_occupied(self, eggs: [Egg], place: Place) -> Bool {
+  @egg_at(eggs, place) is some(egg) and egg.is_in_tray()
+}
+
+pub spec fn are_distinct<T: Exact + Equal>(items: [T]) -> Bool {
+  every later in 0..items.size {
+    every earlier in 0..later { items[earlier] != items[later] }
+  }
 }
 
 pub fn Tray.occupied_places(self, eggs: [Egg]) -> List<Place> {
+  claim are_distinct(result)
+  claim every place: Place { result.has(place) == @is_occupied(eggs, place) }
+
   var places = List<Place>()
-  for row in 1..=@view.shape().rows {
-    for position in 1..=@view.shape().positions {
-      place = Place { row, position }
-      if @is_occupied(eggs, place) { places.push(place) }
+  for row in 0..@view.shape().rows {
+    for index in 0..@view.shape().positions {
+      invariant are_distinct(places)
+      invariant every seen: Place {
+        places.has(seen)
+          == (@is_occupied(eggs, seen)
+            and (seen.row <= row or (seen.row == row + 1 and seen.position <= index)))
+      }
+
+      place = Place { row: row + 1, position: index + 1 }
+      if @id_at(place) is some(id) and eggs[id].is_in_tray() { places.push(place) }
     }
   }
 
@@ -379,8 +418,14 @@ pub fn Tray.occupied_places(self, eggs: [Egg]) -> List<Place> {
 
 // Takes the eggs out of these places, and returns them in the same order.
 pub fn Tray.lift(edit self, places: [Place], line: Int) -> List<Size> {
+  proved require are_distinct(places)
+  proved require every place in places { @id_at(place) is not none }
+  claim @has_lifted(old self, places, result)
+
   var ids = List<Size>()
-  for place in places {
+  for index, place in places {
+    invariant @has_lifted(old self, places[..index], ids)
+
     home = @view.home(place)
     id = @slots.swap_remove(home) else panic("a place that's lifted from has an egg")
     @departures[home] = Departure { id, line }
@@ -390,6 +435,37 @@ pub fn Tray.lift(edit self, places: [Place], line: Int) -> List<Size> {
   ids
 }
 
+pub spec fn Tray.has_lifted(self, before: Tray, places: [Place], ids: [Size]) -> Bool {
+  ids.size == places.size
+    and are_distinct(ids)
+    and every index, id in ids { before.id_at(places[index]) == id }
+    and every place: Place {
+      @id_at(place) == if places.has(place) { none } else { before.id_at(place) }
+    }
+    and every id: Size { @has(id) == (before.has(id) and not ids.has(id)) }
+}
+
+// A removed egg that was last in one of these places is forgotten by the tray.
 pub fn Tray.put_down(edit self, places: [Place], ids: [Size]) {
-  for index, place in places { @slots[@view.home(place)] = ids[index] }
+  proved require places.size == ids.size and are_distinct(places) and are_distinct(ids)
+  proved require every place in places { @view.shape().has(place) }
+  proved require every id in ids { not @has(id) }
+  claim @has_put_down(old self, places, ids)
+
+  for index, place in places {
+    invariant @has_put_down(old self, places[..index], ids[..index])
+
+    @slots[@view.home(place)] = ids[index]
+  }
+}
+
+pub spec fn Tray.has_put_down(self, before: Tray, places: [Place], ids: [Size]) -> Bool {
+  ids.size == places.size
+    and every index, place in places { @id_at(place) == ids[index] }
+    and every place: Place { places.has(place) or @id_at(place) == before.id_at(place) }
+    and every id: Size {
+      @has(id)
+        == (ids.has(id)
+          or (before.has(id) and not any place in places { before.id_at(place) == id }))
+    }
 }
