@@ -4,7 +4,7 @@ part moves
 import time
 import ./egg { Egg, Event, Stamp, gained, keeps_histories }
 import ./notation { Entry, Half }
-import ./tray { Code, Tray, are_distinct, can_load, can_set_up }
+import ./tray { Code, Tray, are_distinct, can_load, can_set_up, every_egg_is_in_view }
 import ./view { Place, Shape, Spot }
 
 pub type Rejection =
@@ -44,6 +44,45 @@ pub type Incubator {
       (each.batch_start <= id < each.batch_end) == (@eggs[id].loaded_at().tray.value == name)
     }
   }
+
+// Whatever the log has done, an egg that wasn't removed is seen in exactly one place.
+pub proof fn no_egg_is_lost_or_copied(incubator: Incubator, id: Size) {
+  require incubator.eggs.get(id) is some(each) and each.is_in_tray()
+  claim any name: Text, place: Place { incubator.id_at(name, place) == id }
+  claim every name: Text, place: Place, other_name: Text, other_place: Place {
+    if incubator.id_at(name, place) == id and incubator.id_at(other_name, other_place) == id {
+      name == other_name and place == other_place
+    }
+  }
+
+  holder = incubator.eggs[id].last_tray()
+  every_egg_is_in_view(incubator.trays[holder], id)
+  prove every place: Place {
+    incubator.id_at(holder, place) == incubator.trays[holder].id_at(place)
+  }
+}
+
+// The report lists and counts a tray's batch, which is just the eggs whose histories begin there.
+pub proof fn eggs_count_where_they_were_loaded(incubator: Incubator, name: Text) {
+  require incubator.trays.has(name)
+
+  spec loaded_here = incubator.eggs.filter(each => was_loaded_in(each, name))
+  claim incubator.trays[name].batch(incubator.eggs) == loaded_here
+  claim incubator.trays[name].was_loaded() == (loaded_here.size > 0)
+
+  named = incubator.trays[name]
+  earlier = incubator.eggs[..named.batch_start]
+  batch = incubator.eggs[named.batch_start..named.batch_end]
+  later = incubator.eggs[named.batch_end..]
+  filter_none(earlier, each => was_loaded_in(each, name))
+  filter_all(batch, each => was_loaded_in(each, name))
+  filter_none(later, each => was_loaded_in(each, name))
+  prove identical(incubator.eggs, earlier + batch + later)
+  filter_join(earlier, batch, each => was_loaded_in(each, name))
+  filter_join(earlier + batch, later, each => was_loaded_in(each, name))
+}
+
+spec fn was_loaded_in(each: Egg, name: Text) -> Bool { each.history[0].seen_at.tray.value == name }
 
 pub fn Incubator.new() -> Incubator {
   claim result.trays.is_empty() and result.eggs.is_empty() and result.today is none
@@ -106,6 +145,11 @@ pub fn Incubator.apply(edit self, entry: Entry, line: Int) {
 
   claim every name: Text {
     is_about(entry, name) or @trays.get(name) == (old @trays).get(name)
+  }
+
+  // Only a turn changes how a tray faces.
+  claim entry is :turn(_, _) or every name, before in old @trays {
+    @trays.get(name) is some(after) and after.view == before.view
   }
 
   // Only a load adds eggs, and only a row or a move changes those that there are.

@@ -47,7 +47,11 @@ pub fn Tray.was_loaded(self) -> Bool { @batch_start < @batch_end }
 // The eggs that were loaded in this tray, in the order of their loading.
 pub fn Tray.batch(self, eggs: [Egg]) -> [Egg] { eggs[@batch_start..@batch_end] }
 
-pub fn Tray.spot(self, place: Place) -> Spot { Spot { tray: @name, place } }
+pub fn Tray.spot(self, place: Place) -> Spot {
+  claim result.tray == @name and result.place == place
+
+  Spot { tray: @name, place }
+}
 
 // The egg in the position that's now seen at `place`, even if it has been removed.
 pub fn Tray.id_at(self, place: Place) -> Size? {
@@ -132,6 +136,8 @@ pub fn Tray.load(name: Str, layout: [List<Bool>], stamp: Stamp, edit eggs: List<
       and result.batch_start == (old eggs).size
       and (old eggs).is_prefix_of(eggs)
       and result.is_newly_loaded(eggs, layout, stamp)
+      and result.refers_to(eggs)
+      and every id: Size { result.has(id) == ((old eggs).size <= id < eggs.size) }
   }
 
   if not layout.any(row => row.has(true)) { fail Refusal.no_eggs }
