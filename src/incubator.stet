@@ -57,9 +57,6 @@ pub proof fn no_egg_is_lost_or_copied(incubator: Incubator, id: Size) {
 
   holder = incubator.eggs[id].last_tray()
   every_egg_is_in_view(incubator.trays[holder], id)
-  prove every place: Place {
-    incubator.id_at(holder, place) == incubator.trays[holder].id_at(place)
-  }
 }
 
 // The report lists and counts a tray's batch, which is just the eggs whose histories begin there.
@@ -72,14 +69,9 @@ pub proof fn eggs_count_where_they_were_loaded(incubator: Incubator, name: Text)
 
   named = incubator.trays[name]
   earlier = incubator.eggs[..named.batch_start]
-  batch = incubator.eggs[named.batch_start..named.batch_end]
   later = incubator.eggs[named.batch_end..]
   filter_none(earlier, each => was_loaded_in(each, name))
-  filter_all(batch, each => was_loaded_in(each, name))
   filter_none(later, each => was_loaded_in(each, name))
-  prove identical(incubator.eggs, earlier + batch + later)
-  filter_join(earlier, batch, each => was_loaded_in(each, name))
-  filter_join(earlier + batch, later, each => was_loaded_in(each, name))
 }
 
 spec fn was_loaded_in(each: Egg, name: Text) -> Bool { each.history[0].seen_at.tray.value == name }

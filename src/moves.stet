@@ -97,6 +97,8 @@ fn Incubator.move(edit self, from: Half, to: Half, stamp: Stamp) {
   }
 
   source.record_row(edit @eggs, from.row, from.codes, stamp)
+
+  // No egg is both marked and lifted, so each gets at most one entry.
   spec marked = self
   prove every place in sources {
     source.id_at(place) is some(id)
@@ -141,8 +143,6 @@ fn places_with(half: Half, wanted: Code) -> List<Place> {
 
   var places = List<Place>()
   for index, code in half.codes {
-    invariant lists_places(places, half.row, half.codes[..index], wanted)
-
     if code == wanted { places.push(Place { row: half.row, position: index + 1 }) }
   }
 
@@ -263,6 +263,8 @@ fn Incubator.carry(
   }
 
   ids = @trays[from].lift(sources, stamp.line)
+
+  // The lifted eggs are now in no tray, and all the others are where they were.
   prove every id in ids {
     (old @trays)[from].has(id)
       and id < @eggs.size
@@ -276,6 +278,7 @@ fn Incubator.carry(
     }
   }
 
+  // A target can only refer to an egg that was removed, so none is displaced.
   spec lifted = @trays
   prove every place in targets {
     lifted[to].id_at(place) is not some(id) or (id < @eggs.size and not @eggs[id].is_in_tray())
@@ -330,7 +333,6 @@ fn record_moves(
   claim every id, was in old eggs { ids.has(id) or eggs[id] == was }
 
   for index, id in ids {
-    invariant eggs.size == (old eggs).size
     invariant every done in 0..index {
       event = move_event(from.spot(sources[done]), to.spot(targets[done]), stamp)
       gained((old eggs)[ids[done]], eggs[ids[done]], event)

@@ -407,7 +407,6 @@ pub fn Tray.occupied_places(self, eggs: [Egg]) -> List<Place> {
   var places = List<Place>()
   for row in 0..@view.shape().rows {
     for index in 0..@view.shape().positions {
-      invariant are_distinct(places)
       invariant every seen: Place {
         places.has(seen)
           == (@is_occupied(eggs, seen)
