@@ -1,8 +1,8 @@
 # hatch
 
 Reads shorthand notes on trays of incubating eggs, and prints each egg's history and each tray's
-hatch totals. You write each row as you see it that day, and `hatch` follows the eggs through turns
-and removals.
+hatch totals. You write each row as you see it that day, and `hatch` follows the eggs through turns,
+moves and removals.
 
     stet build -o tmp/hatch
     tmp/hatch examples/spring.log    # with no file, it reads standard input
@@ -36,8 +36,11 @@ This is examples/spring.log:
 |-|-|
 | `2027-03-01` | The date of the lines that follow. Dates are optional, and can't go backward. |
 | `A load oooo ooo.` | Loads tray A, with a word for each row: `o` is an egg and `.` a gap. A tray's name is one word that isn't a date and has no `#`. |
+| `H empty ... ...` | Sets up tray H with no eggs, to move some into. A name is loaded or set up only once. |
 | `A turn cw` | The tray was turned, seen from above: `cw` or `ccw` for a quarter turn, or `half`. A quarter turn makes 2 rows of 4 into 4 rows of 2. |
 | `A 1 ddid` | Row 1 as the tray faces now, with one code for every position, even an empty one. |
+| `A 1 mm-m to H 2 .mmm` | Moves eggs from one row to another, as each tray faces now. |
+| `A to H` | Moves every egg in A to the same row and position of H, as both face now. |
 | `# …` | A comment, to the end of the line. To comment out a load, put a space after the `#`. |
 
 Row 1 is the one farthest from you, and a row reads from left to right.
@@ -47,12 +50,38 @@ Row 1 is the one farthest from you, and a row reads from left to right.
 | `d` | developing | `r` | removed now |
 | `i` | infertile | `-` | there, but not checked |
 | `x` | dead | `.` | empty |
-| `h` | hatched | | |
+| `h` | hatched | `m` | moved, only in a move |
+
+## Moving eggs
+
+    2027-03-01
+    A load oooo
+    2027-03-19
+    A 1 ddid
+    H empty .... ....
+    A 1 mm-m to H 2 .mmm
+    2027-03-22
+    H 2 .hxh
+
+The left half of a move is the row just before, with `m` for each egg that you lift, and any other
+code as usual. The right half is the receiving row just after: `m` where you put an egg down, `-`
+for one that was already there, and `.` for an empty position. The eggs keep their order from left
+to right. The left half takes effect first, so `A 1 mrmm to A 1 mmm.` removes an egg and closes the
+gap.
+
+An egg keeps its name, and is listed and counted under the tray where it was loaded. So this log's
+report has no tray H, and A's hatch rate is 50%:
+
+      Egg 1.4: hatched
+        2027-03-01  loaded      row 1, position 4 (line 2)
+        2027-03-19  developing  row 1, position 4 (line 4)
+        2027-03-19  moved       tray A, row 1, position 4 to tray H, row 2, position 4 (line 6)
+        2027-03-22  hatched     tray H, row 2, position 4 (line 8)
 
 ## The report
 
 An egg is named for where it was loaded, so egg 2.3 began in row 2, position 3. Its history says
-where you saw it each time. The example's report ends like this:
+where you saw it each time. The report for examples/spring.log ends like this:
 
       Egg 2.3: hatched
         2027-03-01  loaded      row 2, position 3 (line 2)
@@ -70,8 +99,12 @@ rounded down.
 ## Impossible entries
 
 These are refused: an egg in an empty position, a `.` where there's an egg, a row that doesn't fit
-the tray, a change to an egg that's infertile, dead or hatched (other than removing it), and an
-infertile egg that was seen developing. Each refused line is reported, and there's no report:
+the tray, a change to an egg that's infertile, dead or hatched (other than moving or removing it),
+and an infertile egg that was seen developing. A move is also refused if it lifts from an empty
+position, puts an egg where there is one, or has no `m` or different numbers in its halves. So is
+`A to H` if they're one tray, if A holds no eggs, or if their shapes differ as they face now.
+
+Each refused line is reported, and there's no report:
 
     $ printf 'A load oo\nA 1 -r\nA turn half\nA 1 h-\n' | tmp/hatch
     hatch: line 4: tray A, row 1, position 1 is marked hatched, but egg 1.2 was removed on line 2
@@ -86,34 +119,45 @@ written. A closed pipe, as with `| head`, ends the command quietly with 141.
 Proved, for any number of trays of any size:
 
 - **Loading** makes one egg for each filled position. The egg is named for that position for good,
-  and its history is just its loading. No later entry adds an egg to the tray or loses one.
+  and its history is just its loading. No other entry adds an egg, and none loses one. A tray that's
+  set up empty has the rows that were written, and no eggs.
 - **A turn** reaches the tray that it names, and each egg is then found where turning a real tray
-  would have carried it. However a tray faces, each of its eggs belongs to exactly one position.
+  would have carried it. Nothing else changes how a tray faces.
 - **A row's** entries reach the tray that it names. They're added to the histories of the eggs that
   are seen at those positions, with the line's number and the latest date. No other egg changes or
   moves, in that tray or another, even when the entries are removals, and no history is rewritten.
-- **An entry is refused exactly when it's impossible,** and then it changes nothing. That means the
-  cases above, a date that goes backward, a tray that isn't loaded or is loaded again, and a load
-  with uneven rows or no eggs. No history goes on after a removal, or holds a contradiction.
+- **A move** puts the first egg that it lifts at the first `m` of its right half, the second at the
+  second, and so on, and `A to H` puts each at the same place in H. Each gets one entry, with both
+  places, which changes neither its outcome nor what may follow. The left half's other codes land
+  as in a row, and no other egg changes or moves.
+- **No egg is lost or copied.** After any entries, each egg that wasn't removed is seen in exactly
+  one position of one tray.
+- **An entry is refused exactly when it's impossible,** and then it changes nothing, so a refused
+  move changes neither tray. That means the cases above, a date that goes backward, a name that's
+  unknown or is used again, uneven rows, a load with no eggs and an empty tray with no positions.
+  No history goes on after a removal, or holds a contradiction.
 - **After a refused line,** including one that can't be read, the report is never started and the
   exit code isn't 0.
-- **The totals** count each egg once, under the outcome that its history calls for, both for each
-  tray and for all trays together.
+- **The totals** count each egg once, under the outcome that its history calls for. A tray's own
+  eggs are just those that were loaded in it, wherever they are now.
 
 The proofs start from the entry that a line was read as, and stop at the histories and the counts.
 These are only tested:
 
 - splitting the log into lines, passing every one on, and keeping the trays from line to line
-- reading the notation, including what's a comment and which tray a name means
-- printing each refusal, with its line number and the right reason
-- printing a report for every log with no refused line, with each egg's name, each number under its
-  heading, and the hatch rates
+- reading the notation, including what's a comment, which tray a name means, and refusing an `m` in
+  an ordinary row or a code other than `m`, `-` and `.` in a right half
+- printing each refusal, with its line number and the right reason, including the tray and the
+  earlier line that the reason names
+- printing a report for every log with no refused line: giving each tray's totals its own eggs and
+  "All trays" every egg, leaving out the trays that were set up empty, and showing each egg's name
+  and history, each number under its heading, and the hatch rates
 - the exit codes, including 3 on a full disk
 
 The tests compare the whole command with a model that really moves its eggs. Their generated logs
-interleave up to four trays of up to 12 by 12 with dates, comments and mistakes, and some are 300
-lines long. Other tests generate odd names and comments. A script also runs a log of 90,000 eggs and
-400,000 turns.
+interleave up to four trays of up to 12 by 12 with moves, dates, comments and mistakes, and some are
+300 lines long. Other tests generate odd names and comments. Scripts also run logs of 90,000 eggs,
+with 400,000 turns or 200,000 moves.
 
 It isn't proved that `hatch` never crashes. Where the compiler can't rule out an overflow, a
 position outside its tray or a missing egg, that's checked at run time, and would stop the command

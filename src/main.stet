@@ -14,13 +14,19 @@ import ./report
 //
 // The log comes from standard input if no file is named. Its lines are:
 //
-// 2027-03-01       the date of the lines that follow
-// A load ooo oo.   tray A's rows, back to front: o egg, . gap
-// A turn cw        a quarter turn clockwise; also ccw and half
-// A 2 di.          row 2 as you see it now, with a code for each position
+// 2027-03-01            the date of the lines that follow
+// A load ooo oo.        tray A's rows, back to front: o egg, . gap
+// H empty ... ...       sets up tray H with no eggs
+// A turn cw             a quarter turn clockwise; also ccw and half
+// A 2 di.               row 2 as you see it now, with a code for each position
+// A 1 m-m to H 2 .mm    moves the m eggs, in order from left to right
+// A to H                moves every egg of A to the same place in H
 //
 // Codes: d developing, i infertile, x dead, h hatched, r removed,
 // - not checked, . empty
+//
+// A move shows the first row just before, and the second just after. The second
+// has only m, - and . as codes.
 data Options { log: cli.FileOrDash? }
 
 Options is cli.Cli { log as "LOG" }

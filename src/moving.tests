@@ -86,6 +86,7 @@ test "a message names an egg's own tray, and the line that last emptied a positi
   expect_refusal(moved + "H 1 x-\nH to A\nA 1 h-", 6, "{in_a} was marked dead on line 4")
 }
 
+// This is also the README's example.
 test "eggs that hatch in a basket are counted under their own tray" with scenarios {
   log = """
     2027-03-01

@@ -49,3 +49,4 @@ test ! -s out
 
 expect_exit 0 "$PROGRAM" --help
 expect_text out usage
+for line in 'H empty ... ...' 'A 1 m-m to H 2 .mm' 'A to H'; do expect_text out "$line"; done
