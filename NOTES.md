@@ -10,12 +10,15 @@ None.
    tray.
 2. Taking eggs out of a row never changes which egg any of the others is.
 3. Every egg that I loaded is in the totals exactly once, under the tray where I loaded it, even if
-   it's moved, removed or still incubating.
+   it's moved, removed or still incubating. With `--tray`, that's every egg of the trays that I
+   named, and no other.
 4. An impossible entry is reported with its line, and never accepted, even in part. So a refused
    move changes neither tray.
 5. An egg's history has everything that I wrote about it, in order, and nothing else.
 6. A move never loses, copies or mixes up eggs: what I write about the new position lands on the egg
    that I put there, however either tray is turned before or after.
+7. A named tray's histories and counts are just what the full report gives it.
+8. `--tray` only chooses what's shown. Without it, every log gives the answer that it always did.
 
 ## Other rules
 
@@ -49,4 +52,13 @@ None.
 - A log is UTF-8, apart from its comments, and its lines end in LF or CR LF. Any other line break,
   such as a lone CR, a form feed or U+2028, is refused anywhere. Other control characters, apart
   from tabs, are refused outside comments.
-- The totals have an "All trays" row if more than one tray was loaded. An empty log isn't an error.
+- Without `--tray`, the totals have an "All trays" row if more than one tray was loaded, and an
+  empty log isn't an error.
+- A tray that's named twice with `--tray` is shown and counted once, where it was first named. So
+  `--tray A --tray A` has no "Together" row.
+- A name after `--tray` is read like one in the log: invisible characters, spaces around it and how
+  an accent was typed don't matter. It may begin with a dash.
+- With `--tray`, the whole log is still checked. A refused line about any tray means no report and
+  exit code 1, and the names aren't looked at.
+- Each name that isn't a loaded tray's gets its own message, even if the log is empty.
+- A tray may be called `Together`. With several trays, the sum is always the last row.
