@@ -5,6 +5,7 @@
 import cli
 import io
 import system
+import ./batches
 import ./incubator { Incubator }
 import ./messages
 import ./notation
@@ -86,7 +87,7 @@ fn main() -> u8 {
     return 1
   }
 
-  io.with_stdout(add => report.write(incubator, add)) catch e {
+  io.with_stdout(add => report.write(batches.all(incubator), add)) catch e {
     return io.report(3, "hatch: the report is incomplete: {e}")
   }
 

@@ -1,20 +1,19 @@
 // Lays out the report. The totals come last, so that they're what stays on the screen.
 import unicode
+import ./batches { Batch }
 import ./egg { Egg }
-import ./incubator { Incubator }
 import ./totals { Totals }
 
-pub fn write<E>(incubator: Incubator, add: fn([u8]) fails E) {
-  if incubator.eggs.is_empty() { return add("No trays are loaded.\n") }
+pub fn write<E>(shown: [Batch], add: fn([u8]) fails E) {
+  if shown.is_empty() { return add("No trays are loaded.\n") }
 
-  for name, tray in incubator.trays {
-    if not tray.was_loaded() { continue }
-    add("Tray {name}\n")
-    for loaded_egg in tray.batch(incubator.eggs) { add(history(loaded_egg)) }
+  for batch in shown {
+    add("Tray {batch.tray}\n")
+    for loaded_egg in batch.eggs { add(history(loaded_egg)) }
     add("\n")
   }
 
-  add(summary(incubator))
+  add(summary(shown))
 }
 
 fn history(egg: Egg) -> Text {
@@ -35,18 +34,13 @@ fn history(egg: Egg) -> Text {
   text
 }
 
-fn summary(incubator: Incubator) -> Text {
+fn summary(shown: [Batch]) -> Text {
   var rows: List<List<Text>> = [
     ["Tray", "Loaded", "Hatched", "Infertile", "Dead", "Removed", "Incubating", "Hatch rate"],
   ]
-  for name, tray in incubator.trays {
-    if tray.was_loaded() {
-      rows.push(summary_row(name, Totals.of(tray.batch(incubator.eggs))))
-    }
-  }
-
-  if incubator.trays.count((_, tray) => tray.was_loaded()) > 1 {
-    rows.push(summary_row("All trays", Totals.of(incubator.eggs)))
+  for batch in shown { rows.push(summary_row(batch.tray, Totals.of(batch.eggs))) }
+  if shown.size > 1 {
+    rows.push(summary_row("All trays", Totals.of_batches(shown)))
   }
 
   unicode.format_table(rows, [:left, :right, :right, :right, :right, :right, :right, :right])

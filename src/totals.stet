@@ -1,4 +1,5 @@
 // Counts eggs by their outcome.
+import ./batches { Batch }
 import ./egg { Egg, Outcome }
 
 pub data Totals {
@@ -32,6 +33,20 @@ pub fn Totals.of(eggs: [Egg]) -> Totals {
       :removed => totals.removed += 1
       :incubating => totals.incubating += 1
     }
+  }
+
+  totals
+}
+
+pub fn Totals.of_batches(batches: [Batch]) -> Totals {
+  var totals = Totals {}
+  for batch in batches {
+    row = Totals.of(batch.eggs)
+    totals.hatched += row.hatched
+    totals.infertile += row.infertile
+    totals.dead += row.dead
+    totals.removed += row.removed
+    totals.incubating += row.incubating
   }
 
   totals
