@@ -1,7 +1,8 @@
-// hatch [LOG]
+// hatch [--tray NAME]... [LOG]
 //
-// Exits with 1 if any line is refused, with 2 for a wrong option or a log that can't be read, and
-// with 3 if the report can't be written. A closed pipe ends it with 141.
+// Exits with 1 if any line is refused, with 2 for a wrong option, a name that isn't a loaded tray's
+// or a log that can't be read, and with 3 if the report can't be written. A closed pipe ends it
+// with 141.
 import cli
 import io
 import system
@@ -28,9 +29,12 @@ import ./report
 //
 // A move shows the first row just before, and the second just after. The second
 // has only m, - and . as codes.
-data Options { log: cli.FileOrDash? }
+data Options {
+  log: cli.FileOrDash?,
+  trays: List<Text>,  // report on just this tray; repeat it for several
+}
 
-Options is cli.Cli { log as "LOG" }
+Options is cli.Cli { log as "LOG", trays as "--tray NAME" }
 
 // Applies a line, or else says why it's refused.
 fn apply_line(edit incubator: Incubator, line: [u8], number: Int) -> Text? {
@@ -58,7 +62,7 @@ fn apply_line(edit incubator: Incubator, line: [u8], number: Int) -> Text? {
 
 fn main() -> u8 {
   // A log with a refused line never gets a report, or exit code 0.
-  claim before report.write(_, _) {
+  claim before report.write(_, _, _) {
     every apply_line(_, _, _) returned reason { reason is none }
   }
 
@@ -87,7 +91,20 @@ fn main() -> u8 {
     return 1
   }
 
-  io.with_stdout(add => report.write(batches.all(incubator), add)) catch e {
+  // A tray that's named twice mustn't be counted twice.
+  names = Set.of(options.trays)
+  (shown, sum_label) = if names.is_empty() {
+    (batches.all(incubator), "All trays")
+  } else {
+    named = batches.named(incubator, names) catch e {
+      for mistake in e.mistakes { io.print_error("hatch: {messages.bad_name(mistake)}") }
+      return 2
+    }
+
+    (named, "Together")
+  }
+
+  io.with_stdout(add => report.write(shown, sum_label, add)) catch e {
     return io.report(3, "hatch: the report is incomplete: {e}")
   }
 

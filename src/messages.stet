@@ -1,4 +1,5 @@
-// Tells the keeper why a line was refused.
+// Tells the keeper why a line or a tray's name was refused.
+import ./batches { BadName }
 import ./incubator { Rejection }
 import ./notation { Unreadable }
 import ./tray { Code, Conflict, Refusal }
@@ -40,6 +41,14 @@ pub fn rejection(reason: Rejection) -> Text {
       "as they face now, {source}, but tray {to} has {shape_text(to_shape)}"
     }
     :in_tray(name, refusal) => tray_refusal(name, refusal)
+  }
+}
+
+pub fn bad_name(reason: BadName) -> Text {
+  match reason {
+    :unknown(name) => "the log has no tray called '{name}'"
+    :set_up_empty(name) =>
+      "tray {name} was set up empty, and eggs are listed under the tray where they were loaded"
   }
 }
 

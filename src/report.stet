@@ -4,7 +4,8 @@ import ./batches { Batch }
 import ./egg { Egg }
 import ./totals { Totals }
 
-pub fn write<E>(shown: [Batch], add: fn([u8]) fails E) {
+// With several trays, the totals end with their sum, in a row called `sum_label`.
+pub fn write<E>(shown: [Batch], sum_label: Str, add: fn([u8]) fails E) {
   if shown.is_empty() { return add("No trays are loaded.\n") }
 
   for batch in shown {
@@ -13,7 +14,7 @@ pub fn write<E>(shown: [Batch], add: fn([u8]) fails E) {
     add("\n")
   }
 
-  add(summary(shown))
+  add(summary(shown, sum_label))
 }
 
 fn history(egg: Egg) -> Text {
@@ -34,14 +35,12 @@ fn history(egg: Egg) -> Text {
   text
 }
 
-fn summary(shown: [Batch]) -> Text {
+fn summary(shown: [Batch], sum_label: Str) -> Text {
   var rows: List<List<Text>> = [
     ["Tray", "Loaded", "Hatched", "Infertile", "Dead", "Removed", "Incubating", "Hatch rate"],
   ]
   for batch in shown { rows.push(summary_row(batch.tray, Totals.of(batch.eggs))) }
-  if shown.size > 1 {
-    rows.push(summary_row("All trays", Totals.of_batches(shown)))
-  }
+  if shown.size > 1 { rows.push(summary_row(sum_label, Totals.of_batches(shown))) }
 
   unicode.format_table(rows, [:left, :right, :right, :right, :right, :right, :right, :right])
 }

@@ -43,10 +43,11 @@ for log in empty short long; do
   expect_text err 'hatch: the report is incomplete: "standard output": the disk is full'
 done
 
-expect_exit 2 "$PROGRAM" --tray short
-expect_text err --tray
+expect_exit 2 "$PROGRAM" --breed short
+expect_text err --breed
 test ! -s out
 
 expect_exit 0 "$PROGRAM" --help
 expect_text out usage
+expect_text out '--tray NAME'
 for line in 'H empty ... ...' 'A 1 m-m to H 2 .mm' 'A to H'; do expect_text out "$line"; done
