@@ -31,7 +31,7 @@ import ./report
 // has only m, - and . as codes.
 data Options {
   log: cli.FileOrDash?,
-  trays: List<Text>,  // report on just this tray; repeat it for several
+  trays: List<cli.AnyText>,  // report on just this tray; repeat it for several
 }
 
 Options is cli.Cli { log as "LOG", trays as "--tray NAME" }
@@ -92,7 +92,7 @@ fn main() -> u8 {
   }
 
   // A tray that's named twice mustn't be counted twice.
-  names = Set.of(options.trays)
+  names = Set.of(options.trays.map(name => notation.parse_name(name.text())))
   (shown, sum_label) = if names.is_empty() {
     (batches.all(incubator), "All trays")
   } else {

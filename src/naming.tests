@@ -182,6 +182,20 @@ test "a name that isn't a loaded tray's gets a message, and no report" with scen
   expect_bad_name("--tray ''", spring, "the log has no tray called ''")
 }
 
+test "a name matches a whole word, in the same case and alphabet" with scenarios {
+  name = each("a", "\u{410}", "Bantams", "A C", "A,C", "Bantams -spring", "A#")
+  expect_bad_name("--tray '{name}'", spring, "the log has no tray called '{name}'")
+}
+
+test "a tray can be named, even if it looks like an option or the sum" with scenarios {
+  name = each("-north", "--help", "-", "Together")
+  scenarios.run(main.main, autostart: false, () => {
+    ran = run_command("--tray {name} --tray A", input: "A load o\nB load o\n{name} load oo\nA 1 h")
+    expect ran.stdout.lines().last_items(3).map(row => row.words().list().join(" "))
+      == ["{name} 2 0 0 0 0 2 0%", "A 1 1 0 0 0 0 100%", "Together 3 1 0 0 0 2 33%"]
+  })
+}
+
 test "each bad name is reported, once" with scenarios {
   stderr = "hatch: the log has no tray called 'c'\nhatch: the log has no tray called 'B'\n"
   expect_result("--tray c --tray A --tray B --tray c", spring, CommandResult {

@@ -75,6 +75,10 @@ pub fn parse_line(line: [u8]) -> Entry? {
   }
 }
 
+// Spells a name from outside the log as the log's names are spelled. Several words stay apart, and
+// so match no tray.
+pub fn parse_name(typed: Str) -> Text { split_words(typed).map(word => as_seen(word)).join(" ") }
+
 // Only LF ends a line of the log, but an editor may show a new line after any of these.
 fn is_line_break(char: Char) -> Bool {
   char is '\r' | '\u{b}' | '\u{c}' | '\u{85}' | '\u{2028}' | '\u{2029}'

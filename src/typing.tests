@@ -1,4 +1,5 @@
 // A log means what the keeper sees in it, whichever editor or keyboard it came from.
+import shlex
 import unicode
 import server/scenarios { CommandResult, run_command }
 import ./main
@@ -66,6 +67,19 @@ test "names that look the same are the same tray" (
   })
 }
 
+test "a name after --tray means the tray that it looks like" (
+  first: List<Disguise>,
+  second: List<Disguise>,
+) with scenarios {
+  arguments =
+    shlex.join(["--tray", disguised("Hühner", first), "--tray", disguised("Hühner", second)])
+  scenarios.run(main.main, autostart: false, () => {
+    expected = run_command("", input: "Hühner load oo\n")
+    expect expected.exit_code == 0
+    expect run_command(arguments, input: "Hühner load oo\nA load o\n") == expected
+  })
+}
+
 // Names are made of what means something elsewhere in the notation.
 table Piece | text: Str {
   hash      | "#"
@@ -82,8 +96,9 @@ test "a tray is counted or refused, whatever its name" (first: Piece, rest: List
     with scenarios {
   pieces = [first] + rest
   name = pieces.map(piece => piece.text).join("")
+  log = "{name} load oo\n{name} 1 hx\n"
   scenarios.run(main.main, autostart: false, () => {
-    ran = run_command("", input: "{name} load oo\n{name} 1 hx\n")
+    ran = run_command("", input: log)
     if pieces.all(piece => piece is :hash) {
       // This is how a comment begins.
       expect ran == CommandResult { stdout: "No trays are loaded.\n" }
@@ -92,6 +107,7 @@ test "a tray is counted or refused, whatever its name" (first: Piece, rest: List
     } else {
       expect ran.exit_code == 0
       expect ran.stdout.words().list().last_items(8).join(" ") == "{name} 2 1 0 1 0 0 50%"
+      expect run_command(shlex.join(["--tray", name]), input: log + "Other load o\n") == ran
     }
   })
 }

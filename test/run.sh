@@ -31,6 +31,12 @@ test ! -s out
 expect_exit 2 "$PROGRAM" missing
 expect_text err 'no such file or folder'
 
+# A name that isn't UTF-8 matches no tray, not even one with a replacement character.
+printf 'H\357\277\275hner load o\n' > damaged
+expect_exit 2 "$PROGRAM" --tray "$(printf 'H\374hner')" damaged
+expect_text err 'the log has no tray called'
+test ! -s out
+
 onto_full_disk() { "$@" > /dev/full; }
 
 # A short report fails only when it's flushed, and a long one fails partway through.
