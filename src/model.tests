@@ -358,10 +358,10 @@ fn totals_line(name: Str, eggs: [ModelEgg]) -> Text {
   "{name} {eggs.size} {columns} {100 * counts[0] / eggs.size}%"
 }
 
-// The report's lines, with single spaces between their words.
-fn Keeper.report(self) -> List<Text> {
+// The lines of the report on these trays, with single spaces between their words.
+fn Keeper.report(self, names: [Name], sum_label: Str) -> List<Text> {
   var lines = List<Text>(), totals = List<Text>()
-  for name, _ in @trays {
+  for name in names {
     eggs = @eggs.filter(egg => egg.loaded_in == name)
     if eggs.is_empty() { continue }
     lines.push("Tray {name.word}")
@@ -371,13 +371,41 @@ fn Keeper.report(self) -> List<Text> {
   }
 
   if totals.is_empty() { return ["No trays are loaded."] }
-  if totals.size > 1 { totals.push(totals_line("All trays", @eggs)) }
+  if totals.size > 1 {
+    totals.push(totals_line(sum_label, @eggs.filter(egg => names.has(egg.loaded_in))))
+  }
+
   lines + ["Tray Loaded Hatched Infertile Dead Removed Incubating Hatch rate"] + totals
 }
 
+fn single_spaced(report: Str) -> List<Text> {
+  report.lines().map(line => line.words().list().join(" "))
+}
+
+fn Keeper.expect_report_on(self, names: [Name], log: Str) {
+  var distinct_names = List<Name>()
+  for name in names { distinct_names.push_unique(name) }
+  bad_names = distinct_names.filter(name => not @eggs.any(egg => egg.loaded_in == name))
+
+  ran = run_command(names.map(name => "--tray {name.word}").join(" "), input: log)
+  messages = ran.stderr.lines()
+  expect messages.size == bad_names.size
+  for index, name in bad_names {
+    expect messages[index].replace("'", "").words().has(name.word)
+    expect messages[index].contains("where they were loaded") == @trays.has(name)
+  }
+
+  if bad_names.is_empty() {
+    expect ran.exit_code == 0
+    expect single_spaced(ran.stdout) == @report(distinct_names, "Together")
+  } else {
+    expect ran.exit_code == 2 and ran.stdout == ""
+  }
+}
+
 // The command has to refuse just the impossible lines. Once those are made comments, it has to
-// print the model's report.
-fn expect_agreement(steps: [Step]) {
+// print the model's report, both on all the trays and on any that are named.
+fn expect_agreement(steps: [Step], names: [Name] = []) {
   var keeper = Keeper {}, impossible = List<Text>()
   for step in steps { keeper.take_step(step) }
   for index, line in keeper.log {
@@ -397,7 +425,8 @@ fn expect_agreement(steps: [Step]) {
 
     corrected = run_command("", input: corrected_log.join("\n"))
     expect corrected.exit_code == 0 and corrected.stderr == ""
-    expect corrected.stdout.lines().map(line => line.words().list().join(" ")) == keeper.report()
+    expect single_spaced(corrected.stdout) == keeper.report(keeper.trays.keys(), "All trays")
+    if not names.is_empty() { keeper.expect_report_on(names, corrected_log.join("\n")) }
   })
 }
 
@@ -423,9 +452,10 @@ test "the command agrees on several trays, with their lines interleaved" (
   first: Layout,
   second: Layout,
   steps: List<Step>,
+  names: List<Name>,
 ) with scenarios {
   loads: List<Step> = [:load(:lower, first), :load(:upper, second)]
-  expect_agreement(loads + steps)
+  expect_agreement(loads + steps, names)
 }
 
 fn one_of<T: Copy>(edit rng: random.Rng, items: [T]) -> T { items[rng.below(items.size)] }
@@ -484,14 +514,14 @@ fn likely_step(edit rng: random.Rng, day: Day) -> Step {
 }
 
 // A drawn list of steps is seldom this long.
-test "the command agrees on a long season" (seed: u32) with scenarios {
+test "the command agrees on a long season" (seed: u32, names: List<Name>) with scenarios {
   length = 300
   var rng = random.new(seed), steps = List<Step>()
   for index in 0..length {
     steps.push(likely_step(edit rng, index * dates.size / length))
   }
 
-  expect_agreement(steps)
+  expect_agreement(steps, names)
 }
 
 // These trays can all be turned to one shape, which drawn trays seldom can.
@@ -513,5 +543,6 @@ test "the command agrees on eggs that go back and forth" (layout: SmallLayout, s
     })
   }
 
-  expect_agreement(steps)
+  // Both loaded trays' eggs are scattered by now.
+  expect_agreement(steps, [Name.lower, :upper][rng.below(2)..])
 }
