@@ -1,6 +1,6 @@
 // Chooses the trays that a report shows.
 import ./egg { Egg }
-import ./incubator { Incubator }
+import ./incubator { Incubator, eggs_count_where_they_were_loaded, was_loaded_in }
 
 // The eggs that were loaded in a tray, wherever they are now.
 pub data Batch { tray: Str, eggs: [Egg] }
@@ -8,10 +8,24 @@ pub data Batch { tray: Str, eggs: [Egg] }
 pub type BadName = unknown(Text) | set_up_empty(Text)
 pub data BadNames { mistakes: List<BadName> }
 
+spec fn is_loaded(incubator: Incubator, name: Text) -> Bool {
+  incubator.eggs.any(egg => was_loaded_in(egg, name))
+}
+
+// Says whether the batch has every egg whose history begins in its tray, in order, and no other.
+pub spec fn Batch.is_from(self, eggs: [Egg]) -> Bool {
+  @eggs == eggs.filter(egg => was_loaded_in(egg, @tray))
+}
+
 // Returns the batch of each loaded tray, in the order of the log.
 pub fn all(incubator: Incubator) -> List<Batch> {
+  claim result.map(batch => batch.tray)
+    == incubator.trays.keys().filter(name => is_loaded(incubator, name))
+  claim every batch in result { batch.is_from(incubator.eggs) }
+
   var batches = List<Batch>()
   for name, tray in incubator.trays {
+    proof eggs_count_where_they_were_loaded(incubator, name)
     if tray.was_loaded() {
       batches.push(Batch { tray: name, eggs: tray.batch(incubator.eggs) })
     }
@@ -22,8 +36,15 @@ pub fn all(incubator: Incubator) -> List<Batch> {
 
 // Returns the batches of the named trays, in the order of the names.
 pub fn named(incubator: Incubator, names: Set<Text>) -> List<Batch> {
+  claim succeeds == every name in names { is_loaded(incubator, name) }
+  claim if succeeds { result.map(batch => batch.tray) == names.keys() }
+  claim if succeeds {
+    every batch in result { batch.is_from(incubator.eggs) }
+  }
+
   var batches = List<Batch>(), mistakes = List<BadName>()
   for name in names {
+    proof if incubator.trays.has(name) { eggs_count_where_they_were_loaded(incubator, name) }
     match incubator.trays.get(name) {
       none => mistakes.push(:unknown(name))
       some(tray) if not tray.was_loaded() => mistakes.push(:set_up_empty(name))
@@ -33,4 +54,11 @@ pub fn named(incubator: Incubator, names: Set<Text>) -> List<Batch> {
 
   if not mistakes.is_empty() { fail BadNames { mistakes } }
   batches
+}
+
+// Naming a tray never changes its eggs or their histories, from which its counts are made.
+pub proof fn named_trays_are_as_in_the_full_report(incubator: Incubator, names: Set<Text>) {
+  claim if named(incubator, names) returns chosen {
+    every batch in chosen { all(incubator).has(batch) }
+  }
 }

@@ -74,7 +74,9 @@ pub proof fn eggs_count_where_they_were_loaded(incubator: Incubator, name: Text)
   filter_none(later, each => was_loaded_in(each, name))
 }
 
-spec fn was_loaded_in(each: Egg, name: Text) -> Bool { each.history[0].seen_at.tray.value == name }
+pub spec fn was_loaded_in(each: Egg, name: Text) -> Bool {
+  each.history[0].seen_at.tray.value == name
+}
 
 pub fn Incubator.new() -> Incubator {
   claim result.trays.is_empty() and result.eggs.is_empty() and result.today is none

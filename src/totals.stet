@@ -39,6 +39,13 @@ pub fn Totals.of(eggs: [Egg]) -> Totals {
 }
 
 pub fn Totals.of_batches(batches: [Batch]) -> Totals {
+  claim result.loaded() == batches.sum(batch => batch.eggs.size)
+  claim result.hatched == batches.sum(batch => eggs_with(:hatched, batch.eggs))
+  claim result.infertile == batches.sum(batch => eggs_with(:infertile, batch.eggs))
+  claim result.dead == batches.sum(batch => eggs_with(:dead, batch.eggs))
+  claim result.removed == batches.sum(batch => eggs_with(:removed, batch.eggs))
+  claim result.incubating == batches.sum(batch => eggs_with(:incubating, batch.eggs))
+
   var totals = Totals {}
   for batch in batches {
     row = Totals.of(batch.eggs)
