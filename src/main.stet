@@ -70,6 +70,9 @@ fn main() -> u8 {
     every apply_line(_, _, _) returned reason { reason is none }
   }
 
+  // No tray is in the report twice, however often it's named.
+  claim before report.write(listed, _, _) { listed.all_distinct(batch => batch.tray) }
+
   // Lines are numbered in the order of their reading, from 1.
   claim before apply_line(_, _, line_number) { line_number == apply_line.calls.size + 1 }
 

@@ -1,6 +1,7 @@
 // Counts eggs by their outcome.
 import ./batches { Batch }
 import ./egg { Egg, Outcome }
+import ./incubator { was_loaded_in }
 
 pub data Totals {
   hatched: Int = 0,
@@ -57,4 +58,34 @@ pub fn Totals.of_batches(batches: [Batch]) -> Totals {
   }
 
   totals
+}
+
+// Adding up the rows counts each egg of their trays once, however it has moved, and no other egg.
+pub proof fn no_egg_is_counted_twice(shown: [Batch], eggs: [Egg], outcome: Outcome) {
+  require shown.all_distinct(batch => batch.tray)
+  require every batch in shown { batch.is_from(eggs) }
+  claim shown.sum(batch => eggs_with(outcome, batch.eggs))
+    == eggs.count(egg => egg.outcome() == outcome and is_shown(egg, shown))
+
+  if shown.size > 0 {
+    earlier = shown[..shown.size - 1]
+    no_egg_is_counted_twice(earlier, eggs, outcome)
+    one_more_tray(shown, eggs, outcome)
+  }
+}
+
+spec fn is_shown(egg: Egg, shown: [Batch]) -> Bool {
+  any batch in shown { was_loaded_in(egg, batch.tray) }
+}
+
+proof fn one_more_tray(shown: [Batch], eggs: [Egg], outcome: Outcome) {
+  require shown.size > 0 and shown.all_distinct(batch => batch.tray)
+
+  spec earlier = shown[..shown.size - 1]
+  spec last = shown[shown.size - 1]
+  claim eggs.count(egg => egg.outcome() == outcome and is_shown(egg, shown))
+    == eggs.count(egg => egg.outcome() == outcome and is_shown(egg, earlier))
+      + eggs_with(outcome, eggs.filter(egg => was_loaded_in(egg, last.tray)))
+
+  if eggs.size > 0 { one_more_tray(shown, eggs[..eggs.size - 1], outcome) }
 }
