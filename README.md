@@ -96,6 +96,23 @@ Each egg is in one column. One that was found hatched, infertile or dead stays t
 it out, and Removed counts the others that you took out. The hatch rate is hatched out of loaded,
 rounded down.
 
+## Reporting on some trays
+
+    tmp/hatch --tray C --tray A season.log
+
+This prints the histories and totals of C and then A, and no others. A tray's eggs are those that
+were loaded in it, wherever they are now. With more than one tray, the last row adds up those above
+it, and is called `Together` in place of `All trays`:
+
+    Tray      Loaded  Hatched  Infertile  Dead  Removed  Incubating  Hatch rate
+    C              3        1          1     0        0           1         33%
+    A              2        2          0     0        0           0        100%
+    Together       5        3          1     0        0           1         60%
+
+A name matches as it does in the log, so `a` isn't `A`, and a tray that's named twice is shown and
+counted once. If a name isn't in the log, or its tray was set up empty, a message says so, and
+there's no report.
+
 ## Impossible entries
 
 These are refused: an egg in an empty position, a `.` where there's an egg, a row that doesn't fit
@@ -111,8 +128,9 @@ Each refused line is reported, and there's no report:
     hatch: 1 line refused, so there's no report
 
 Mend the first one first, since the later lines are read as if it weren't there. The exit code is 1
-for a refused line, 2 for a wrong option or a file that can't be read, and 3 if the report can't be
-written. A closed pipe, as with `| head`, ends the command quietly with 141.
+for a refused line, 2 for a wrong option, a name that isn't a loaded tray's or a file that can't be
+read, and 3 if the report can't be written. A closed pipe, as with `| head`, ends the command
+quietly with 141.
 
 ## What's proved and what's tested
 
@@ -140,24 +158,31 @@ Proved, for any number of trays of any size:
   exit code isn't 0.
 - **The totals** count each egg once, under the outcome that its history calls for. A tray's own
   eggs are just those that were loaded in it, wherever they are now.
+- **Choosing trays** by name gives those trays, in that order, each with just the eggs and histories
+  that it has when all are chosen. It fails exactly when no egg was loaded under one of the names.
+  Choosing all gives every loaded tray, in the log's order. No tray is passed to the report twice.
+- **Adding up trays** counts each of their eggs once, under its outcome, and no other egg.
 
-The proofs start from the entry that a line was read as, and stop at the histories and the counts.
-These are only tested:
+The proofs start from the entry that a line was read as, or from the names once they're read, and
+stop at the histories and the counts. These are only tested:
 
 - splitting the log into lines, passing every one on, and keeping the trays from line to line
 - reading the notation, including what's a comment, which tray a name means, and refusing an `m` in
   an ordinary row or a code other than `m`, `-` and `.` in a right half
 - printing each refusal, with its line number and the right reason, including the tray and the
   earlier line that the reason names
-- printing a report for every log with no refused line: giving each tray's totals its own eggs and
-  "All trays" every egg, leaving out the trays that were set up empty, and showing each egg's name
-  and history, each number under its heading, and the hatch rates
+- reading `--tray`: which tray a name means, choosing by the names if there are any and all trays if
+  not, and the message for each bad name
+- printing a report for every log with no refused line and no bad name: showing each chosen tray
+  with its own totals, their sum as "All trays" or "Together", each egg's name and history, each
+  number under its heading, and the hatch rates
 - the exit codes, including 3 on a full disk
 
 The tests compare the whole command with a model that really moves its eggs. Their generated logs
 interleave up to four trays of up to 12 by 12 with moves, dates, comments and mistakes, and some are
-300 lines long. Other tests generate odd names and comments. Scripts also run logs of 90,000 eggs,
-with 400,000 turns or 200,000 moves.
+300 lines long. They compare both the full report and that of some named trays. Other tests generate
+odd names and comments. Scripts also run logs of 90,000 eggs, with 400,000 turns or 200,000 moves,
+and name 10,000 of 50,000 trays.
 
 It isn't proved that `hatch` never crashes. Where the compiler can't rule out an overflow, a
 position outside its tray or a missing egg, that's checked at run time, and would stop the command

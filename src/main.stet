@@ -31,7 +31,7 @@ import ./report
 // has only m, - and . as codes.
 data Options {
   log: cli.FileOrDash?,
-  trays: List<cli.AnyText>,  // report on just this tray; repeat it for several
+  trays: List<cli.AnyText>,  // report on just the named trays, in that order
 }
 
 Options is cli.Cli { log as "LOG", trays as "--tray NAME" }
