@@ -134,46 +134,48 @@ quietly with 141.
 
 ## What's proved and what's tested
 
-Proved, for any number of trays of any size:
+The proofs cover what happens between reading your log and printing the report. Reading and printing
+are only tested. These rules are proved, for any number of trays of any size:
 
 - **Loading** makes one egg for each filled position. The egg is named for that position for good,
   and its history is just its loading. No other entry adds an egg, and none loses one. A tray that's
   set up empty has the rows that were written, and no eggs.
 - **A turn** reaches the tray that it names, and each egg is then found where turning a real tray
   would have carried it. Nothing else changes how a tray faces.
-- **A row's** entries reach the tray that it names. They're added to the histories of the eggs that
-  are seen at those positions, with the line's number and the latest date. No other egg changes or
-  moves, in that tray or another, even when the entries are removals, and no history is rewritten.
+- **What you write about a row** is added to the histories of the eggs that are seen at those
+  positions of that tray, with the line's number and the latest date. No other egg changes or moves,
+  in that tray or another, even when you remove some, and no history is rewritten.
 - **A move** puts the first egg that it lifts at the first `m` of its right half, the second at the
-  second, and so on, and `A to H` puts each at the same place in H. Each gets one entry, with both
-  places, which changes neither its outcome nor what may follow. The left half's other codes land
-  as in a row, and no other egg changes or moves.
+  second, and so on, and `A to H` puts each at the same place in H. Each egg's history gets one
+  entry, with both places. That changes neither its outcome nor what you may write about it later.
+  The left half's other codes work as in any row, and no other egg changes or moves.
 - **No egg is lost or copied.** After any entries, each egg that wasn't removed is seen in exactly
   one position of one tray.
 - **An entry is refused exactly when it's impossible,** and then it changes nothing, so a refused
-  move changes neither tray. That means the cases above, a date that goes backward, a name that's
-  unknown or is used again, uneven rows, a load with no eggs and an empty tray with no positions.
-  No history goes on after a removal, or holds a contradiction.
+  move changes neither tray. "Impossible" means the cases under "Impossible entries", a date that
+  goes backward, a name that's unknown or is used again, uneven rows, a load with no eggs and an
+  empty tray with no positions. Nothing else counts, so even a hatch on the day of loading is
+  accepted.
+- **No history** goes on after a removal, or contradicts itself.
 - **After a refused line,** including one that can't be read, the report is never started and the
   exit code isn't 0.
 - **The totals** count each egg once, under the outcome that its history calls for. A tray's own
   eggs are just those that were loaded in it, wherever they are now.
-- **Choosing trays** by name gives those trays, in that order, each with just the eggs and histories
-  that it has when all are chosen. It fails exactly when no egg was loaded under one of the names.
-  Choosing all gives every loaded tray, in the log's order. No tray is passed to the report twice.
-- **Adding up trays** counts each of their eggs once, under its outcome, and no other egg.
+- **A tray that you name with `--tray`** has just the eggs and histories that it has in the full
+  report. A name is refused exactly when no egg was loaded under it, and no tray is chosen twice.
+- **The full report's trays** are all those that were loaded, in the log's order.
+- **The sum of several trays** counts each of their eggs once, under its outcome, and no other egg.
 
-The proofs start from the entry that a line was read as, or from the names once they're read, and
-stop at the histories and the counts. These are only tested:
+These are only tested:
 
 - splitting the log into lines, passing every one on, and keeping the trays from line to line
 - reading the notation, including what's a comment, which tray a name means, and refusing an `m` in
   an ordinary row or a code other than `m`, `-` and `.` in a right half
 - printing each refusal, with its line number and the right reason, including the tray and the
   earlier line that the reason names
-- reading `--tray`: which tray a name means, choosing by the names if there are any and all trays if
-  not, and the message for each bad name
-- printing a report for every log with no refused line and no bad name: showing each chosen tray
+- reading `--tray`: which tray a name means, keeping every name in the order that you typed them,
+  showing all trays if you named none, and giving a message and no report for a refused name
+- printing a report for every log with no refused line or name: showing each chosen tray
   with its own totals, their sum as "All trays" or "Together", each egg's name and history, each
   number under its heading, and the hatch rates
 - the exit codes, including 3 on a full disk
