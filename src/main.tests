@@ -172,6 +172,26 @@ test "a tray that's named #2 isn't taken for a comment" with scenarios {
   })
 }
 
+test "a comment may touch a date, even if it reads like a load" with scenarios {
+  log = "2027-03-01# load day\nA load oo\n2027-03-22#2 load the brooder\nA 1 hx\n"
+  stdout = """
+    Tray A
+      Egg 1.1: hatched
+        2027-03-01  loaded      row 1, position 1 (line 2)
+        2027-03-22  hatched     row 1, position 1 (line 4)
+      Egg 1.2: dead
+        2027-03-01  loaded      row 1, position 2 (line 2)
+        2027-03-22  dead        row 1, position 2 (line 4)
+
+    Tray  Loaded  Hatched  Infertile  Dead  Removed  Incubating  Hatch rate
+    A          2        1          0     1        0           0         50%
+
+    """
+  with_tool(() => {
+    expect run_command("", input: log) == CommandResult { stdout }
+  })
+}
+
 test "a comment doesn't swallow the turn after a line separator" with scenarios {
   with_tool(() => {
     expect_refusal("A load oo # set\u{2028}A turn half", "the line has a control character")
