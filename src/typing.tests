@@ -135,3 +135,21 @@ test "a comment hides the rest of its line, and never the next" (pick: (u8, u16)
     }
   })
 }
+
+// One date is accepted, and the other is too early. A comment may end in any byte but a line break.
+test "a comment after a date never changes the answer" (
+  disguises: List<Disguise>,
+  touching: List<Piece>,
+  later_words: List<Piece>,
+  last_byte: u8,
+) with scenarios {
+  start = "2027-03-01\n" + disguised(each("2027-03-02", "2027-02-28"), disguises)
+  words = [each(Piece.all)] + later_words
+  comment =
+    "#" + touching.map(piece => piece.text).join("") + words.map(word => " {word.text}").join("")
+  ending: List<u8> = if last_byte is '\n'..='\r' { [] } else { [' ', last_byte] }
+  scenarios.run(main.main, autostart: false, () => {
+    expect run_command("", input: concat([start, comment, ending, "\nA load oo\n"]))
+      == run_command("", input: start + "\nA load oo\n")
+  })
+}
