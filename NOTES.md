@@ -18,7 +18,8 @@ None.
 6. A move never loses, copies or mixes up eggs: what I write about the new position lands on the egg
    that I put there, however either tray is turned before or after.
 7. A named tray's histories and counts are just what the full report gives it.
-8. `--tray` only chooses what's shown. Without it, every log gives the answer that it always did.
+8. `--tray` only chooses what's shown. It has no part in how a log is read, or in the full report.
+9. Adding a comment after a date never changes the answer, unless it hides a line break.
 
 ## Other rules
 

@@ -41,7 +41,7 @@ This is examples/spring.log:
 | `A 1 ddid` | Row 1 as the tray faces now, with one code for every position, even an empty one. |
 | `A 1 mm-m to H 2 .mmm` | Moves eggs from one row to another, as each tray faces now. |
 | `A to H` | Moves every egg in A to the same row and position of H, as both face now. |
-| `# …` | A comment, to the end of the line. To comment out a load, put a space after the `#`. |
+| `# …` | A comment, to the end of the line. To comment out a load, put a space after the `#`. Any comment may touch a date. |
 
 Row 1 is the one farthest from you, and a row reads from left to right.
 

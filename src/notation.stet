@@ -84,10 +84,12 @@ fn is_line_break(char: Char) -> Bool {
   char is '\r' | '\u{b}' | '\u{c}' | '\u{85}' | '\u{2028}' | '\u{2029}'
 }
 
-// If `#2 load oo` passed for a comment, so would every line about that tray.
+// If `#2 load oo` passed for a comment, so would every line about that tray. A date is no tray's
+// name, so any comment may touch one.
 fn has_hash_in_name(line: Str) -> Bool {
   [name, "load", ..] = split_words(line) else return false
-  name.has('#') and as_seen(name).chars.any(char => char != '#')
+  (before_hash, some(_)) = name.cut('#') else return false
+  time.Date.parse(as_seen(before_hash)) is none and as_seen(name).chars.any(char => char != '#')
 }
 
 // A word that can't be seen isn't one. Joined logs can have a byte-order mark on any line.

@@ -33,7 +33,8 @@ test "a comment needs a space after its # only if it would read as a load" {
   ) is none
   expect parse_line("#H empty ..") is none
   expect parse_line(each("#2 load o", "#A load O", "Tray#2 load o")) fails :hash_in_name
-  expect parse_line("2027-03-01#2 load o") fails :hash_in_name
+  expect parse_line(each("A#1 load oo", "2027-02-30# load day")) fails :hash_in_name
+  expect parse_line("2027-03-01#2 load o") == parse_line("2027-03-01")
 }
 
 test "a tray's name is any word but a date" {

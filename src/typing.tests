@@ -99,8 +99,8 @@ test "a tray is counted or refused, whatever its name" (first: Piece, rest: List
   log = "{name} load oo\n{name} 1 hx\n"
   scenarios.run(main.main, autostart: false, () => {
     ran = run_command("", input: log)
-    if pieces.all(piece => piece is :hash) {
-      // This is how a comment begins.
+    if pieces.all(piece => piece is :hash) or pieces is [:date, :hash, ..] {
+      // This is how a comment begins, alone or after a date.
       expect ran == CommandResult { stdout: "No trays are loaded.\n" }
     } else if pieces.has(:hash) or name == Piece.date.text {
       expect ran.exit_code == 1 and ran.stderr.starts_with("hatch: line 1: ")
