@@ -153,3 +153,45 @@ test "a comment after a date never changes the answer" (
       == run_command("", input: start + "\nA load oo\n")
   })
 }
+
+const england = "\u{1f3f4}\u{e0067}\u{e0062}\u{e0065}\u{e006e}\u{e0067}\u{e007f}"
+const scotland = "\u{1f3f4}\u{e0067}\u{e0062}\u{e0073}\u{e0063}\u{e0074}\u{e007f}"
+
+test "a check for Scotland's flag doesn't land on England's" with scenarios {
+  stderr = """
+    hatch: line 2: tray {scotland} hasn't been loaded or set up
+    hatch: 1 line refused, so there's no report
+
+    """
+  scenarios.run(main.main, autostart: false, () => {
+    expect run_command("", input: "{england} load oo\n{scotland} 1 hh\n")
+      == CommandResult { exit_code: 1, stderr }
+  })
+}
+
+test "England's and Scotland's flags are two trays, each as wide as a black flag" with scenarios {
+  log = "{england} load oo\n{scotland} load o\n{england} 1 hx\n{scotland} 1 i\n"
+  stdout = """
+    Tray {scotland}
+      Egg 1.1: infertile
+        no date     loaded      row 1, position 1 (line 2)
+        no date     infertile   row 1, position 1 (line 4)
+
+    Tray {england}
+      Egg 1.1: hatched
+        no date     loaded      row 1, position 1 (line 1)
+        no date     hatched     row 1, position 1 (line 3)
+      Egg 1.2: dead
+        no date     loaded      row 1, position 2 (line 1)
+        no date     dead        row 1, position 2 (line 3)
+
+    Tray      Loaded  Hatched  Infertile  Dead  Removed  Incubating  Hatch rate
+    {scotland}             1        0          1     0        0           0          0%
+    {england}             2        1          0     1        0           0         50%
+    Together       3        1          1     1        0           0         33%
+
+    """
+  scenarios.run(main.main, autostart: false, () => {
+    expect run_command("--tray {scotland} --tray {england}", input: log) == CommandResult { stdout }
+  })
+}
