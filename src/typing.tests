@@ -195,3 +195,67 @@ test "England's and Scotland's flags are two trays, each as wide as a black flag
     expect run_command("--tray {scotland} --tray {england}", input: log) == CommandResult { stdout }
   })
 }
+
+const black_flag = "\u{1f3f4}"
+
+type Tag = u32 where 0xe0020 <= it <= 0xe007f
+
+// A name is drawn in parts whose look is known. Tags only show straight after a black flag.
+type NamePart =
+  | flag(List<Tag>)
+  | flag_and_loose_tags(kept: List<Tag>, loose: List<Tag>)
+  | letter(loose: List<Tag>)
+  | white_flag(loose: List<Tag>)
+
+fn tag_text(tags: [Tag]) -> Text {
+  tags.map(tag => "{Char.of(tag) else panic("a tag is a character")}").join("")
+}
+
+// `plain` has black flags in place of all flags that have tags.
+type DrawnName { typed: Text = "", seen: Text = "", plain: Text = "" }
+
+fn drawn_name(parts: [NamePart]) -> DrawnName {
+  var name = DrawnName {}
+  for part in parts {
+    (base, kept, dropped) = match part {
+      :flag(tags) => (black_flag, tag_text(tags), "")
+      :flag_and_loose_tags(tags, loose) =>
+        (black_flag, tag_text(tags), "\u{200b}" + tag_text(loose))
+      :letter(loose) => ("A", "", tag_text(loose))
+      :white_flag(loose) => ("\u{1f3f3}", "", tag_text(loose))
+    }
+
+    name.typed.add("{base}{kept}{dropped}")
+    name.seen.add("{base}{kept}")
+    name.plain.add(base)
+  }
+
+  name
+}
+
+test "names are one tray only if they look the same, and are printed as they look" (
+  start: List<NamePart>,
+  first_end: NamePart,
+  second_end: NamePart,
+) with scenarios {
+  first = drawn_name(start + [first_end])
+  second = drawn_name(start + [second_end])
+  log = "{first.typed} load oo\n"
+  scenarios.run(main.main, autostart: false, () => {
+    report = run_command("", input: "{first.plain} load oo\n").stdout
+    expect run_command("", input: log)
+      == CommandResult { stdout: report.replace(first.plain, first.seen) }
+
+    checked = run_command("", input: log + "{second.typed} 1 hh\n")
+    named = run_command("--tray {second.typed}", input: log)
+    moved =
+      run_command("", input: log + "{second.typed} empty ..\n{first.typed} to {second.typed}\n")
+    if first.seen == second.seen {
+      expect (checked.exit_code, named.exit_code, moved.exit_code) == (0, 0, 1)
+    } else {
+      expect (checked.exit_code, named.exit_code, moved.exit_code) == (1, 2, 0)
+      expect checked.stderr.contains("tray {second.seen} hasn't been loaded")
+      expect named.stderr == "hatch: the log has no tray called '{second.seen}'\n"
+    }
+  })
+}
