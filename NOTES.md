@@ -44,6 +44,9 @@ None.
 - Case matters in tray names, so `a` isn't `A`. Codes and keywords are in lower case.
 - Invisible characters, such as a byte-order mark or a joiner, are dropped from a name or a date,
   and it doesn't matter how an accent was typed. Any kind of space separates words.
+- The run of tag characters (U+E0020 to U+E007F) straight after a black flag (U+1F3F4) is part of a
+  name, in the log, after `--tray` and in what's printed. So the flags of England and Scotland are
+  different trays, and each is as wide as a black flag. Other tags are dropped.
 - A row may be checked several times on one date, and rows that weren't checked are left out.
 - One line may both check eggs and remove others.
 - Entries before the first date line are shown with "no date".

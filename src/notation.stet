@@ -4,6 +4,8 @@ import unicode
 import ./tray { Code }
 import ./view { Turn }
 
+const black_flag = '\u{1f3f4}'
+
 pub type Entry =
   | date(time.Date)
   | load(tray: Text, layout: List<List<Bool>>)
@@ -99,14 +101,19 @@ fn split_words(text: Str) -> List<Str> {
 
 // Gives one spelling to words that differ only in invisible characters, or in how an accent was
 // typed. Otherwise entries could reach a tray that only looks like the one that was meant.
+//
+// The tags straight after a black flag are kept, since they make it England's, or Scotland's.
 fn as_seen(word: Str) -> Text {
-  var visible = ""
+  var visible = "", is_in_flag = false
   for char in word.chars {
-    if not unicode.is_default_ignorable(char) { visible.push_char(char) }
+    is_in_flag = char == black_flag or (is_in_flag and is_tag(char))
+    if is_in_flag or not unicode.is_default_ignorable(char) { visible.push_char(char) }
   }
 
   unicode.nfc(visible)
 }
+
+fn is_tag(char: Char) -> Bool { char is '\u{e0020}'..='\u{e007f}' }
 
 fn parse_layout_row(row: Str) -> List<Bool> {
   row.char_list().map(char => match char {
