@@ -259,3 +259,33 @@ test "names are one tray only if they look the same, and are printed as they loo
     }
   })
 }
+
+test "a direction mark is dropped from a name or a date, and ignored between words" with scenarios {
+  log = """
+    2027-03-01\u{200e}
+    A\u{200f} load oo
+    \u{61c}H empty ..
+    A \u{200f} turn half
+    A to H\u{200e}
+    H 1 hx
+
+    """
+  stdout = """
+    Tray A
+      Egg 1.1: dead
+        2027-03-01  loaded      row 1, position 1 (line 2)
+        2027-03-01  moved       tray A, row 1, position 2 to tray H, row 1, position 2 (line 5)
+        2027-03-01  dead        tray H, row 1, position 2 (line 6)
+      Egg 1.2: hatched
+        2027-03-01  loaded      row 1, position 2 (line 2)
+        2027-03-01  moved       tray A, row 1, position 1 to tray H, row 1, position 1 (line 5)
+        2027-03-01  hatched     tray H, row 1, position 1 (line 6)
+
+    Tray  Loaded  Hatched  Infertile  Dead  Removed  Incubating  Hatch rate
+    A          2        1          0     1        0           0         50%
+
+    """
+  scenarios.run(main.main, autostart: false, () => {
+    expect run_command("", input: log) == CommandResult { stdout }
+  })
+}
