@@ -67,3 +67,21 @@ test "a line that can't be read is refused" {
     each("A", "A 1", "A 1 dd dd", "A -1 d", "A 99999999999999999999 d")
   ) fails :unknown_line
 }
+
+test "a direction override, embedding or isolate is refused outside a comment" {
+  char = each(
+    '\u{202a}',
+    '\u{202b}',
+    '\u{202c}',
+    '\u{202d}',
+    '\u{202e}',
+    '\u{2066}',
+    '\u{2067}',
+    '\u{2068}',
+    '\u{2069}',
+  )
+  expect parse_line("# {char}") is none
+  expect parse_line(
+    each("A{char} load o", "A {char} load o", "{char}2027-03-01")
+  ) fails :control_character
+}

@@ -25,8 +25,10 @@ fn disguised(name: Str, disguises: [Disguise]) -> Text {
       :invisible_at(index, pick) => {
         char = char_with("Default_Ignorable_Code_Point", pick)
 
-        // The marks that reverse text do change how it looks, and are refused.
-        if not char.is_unsafe_to_print() { chars.insert(Int(index) % (chars.size + 1), char) }
+        // Overrides, embeddings and isolates do change how it looks, and are refused.
+        if char is not '\u{202a}'..='\u{202e}' | '\u{2066}'..='\u{2069}' {
+          chars.insert(Int(index) % (chars.size + 1), char)
+        }
       }
       :space_before(pick) => before.push_char(char_with("Space_Separator", pick))
       :space_after(pick) => after.push_char(char_with("Space_Separator", pick))
@@ -287,5 +289,68 @@ test "a direction mark is dropped from a name or a date, and ignored between wor
     """
   scenarios.run(main.main, autostart: false, () => {
     expect run_command("", input: log) == CommandResult { stdout }
+  })
+}
+
+table DirectionMark | char: Char {
+  left_to_right     | '\u{200e}'
+  right_to_left     | '\u{200f}'
+  arabic_letter     | '\u{61c}'
+}
+
+// Marks may go anywhere between a pair of bars: in a name or a date, or alone between words.
+const marked_season = """
+  |2027-03-01|
+  |{england}| load oo
+  |{scotland}| || load || o.
+  |Hu\u{308}hner| empty ..
+  || |2027-03-19|# load day
+  ||# load day
+  |{england}| turn half ||
+  |{england}| 1 md || to || |{scotland}| 1 -m
+  |{scotland}| to |Hühner|
+  |Hühner| 1 hx
+
+  """
+
+fn with_marks(text: Str, marks: [(u8, DirectionMark)]) -> Text {
+  var marked = ""
+  for index, part in text.split('|').list() {
+    var chars = part.char_list()
+    if index % 2 == 1 {
+      for (at, mark) in marks {
+        chars.insert((Int(at) + index) % (chars.size + 1), mark.char)
+      }
+    }
+
+    for char in chars { marked.push_char(char) }
+  }
+
+  marked
+}
+
+test "a direction mark in a name or a date never changes the answer" (
+  marks: List<(u8, DirectionMark)>,
+) with scenarios {
+  mistakes = """
+    |2027-03-01|
+    |2027-02-30|
+    |2027-03-20| |A| load o
+    |A#1| load oo
+    |A| turn cw
+    |{england}| 1 .m to |Hühner| 1 q-
+    |{england}| 1 .m to |Hühner| 1 m\u{200b}-
+    |{england}| to |Hühner|\u{202e}
+    """
+  (arguments, log, exit_code) = each(
+    ("", marked_season, 0),
+    ("--tray |{scotland}| --tray |{england}|", marked_season, 0),
+    ("--tray |{black_flag}|", marked_season, 2),
+    ("", marked_season + mistakes, 1),
+  )
+  scenarios.run(main.main, autostart: false, () => {
+    expected = run_command(with_marks(arguments, []), input: with_marks(log, []))
+    expect expected.exit_code == exit_code
+    expect run_command(with_marks(arguments, marks), input: with_marks(log, marks)) == expected
   })
 }
