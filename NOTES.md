@@ -2,7 +2,9 @@
 
 ## Open questions about the spec
 
-None.
+1. Should a direction mark between a black flag and its tags, or among them, end the flag? A mark is
+   to be treated like a zero-width space, which does end it, but a mark in a name must never change
+   the answer. Rule 10 wins for now, so England's flag with a mark inside is still England's.
 
 ## Rules that must always hold
 
@@ -20,6 +22,7 @@ None.
 7. A named tray's histories and counts are just what the full report gives it.
 8. `--tray` only chooses what's shown. It has no part in how a log is read, or in the full report.
 9. Adding a comment after a date never changes the answer, unless it hides a line break.
+10. A direction mark in a name or a date never changes the answer.
 
 ## Other rules
 
@@ -44,6 +47,8 @@ None.
 - Case matters in tray names, so `a` isn't `A`. Codes and keywords are in lower case.
 - Invisible characters, such as a byte-order mark or a joiner, are dropped from a name or a date,
   and it doesn't matter how an accent was typed. Any kind of space separates words.
+- The direction marks U+200E, U+200F and U+061C count as invisible characters. One that stands alone
+  between words is ignored, like the others.
 - The run of tag characters (U+E0020 to U+E007F) straight after a black flag (U+1F3F4) is part of a
   name, in the log, after `--tray` and in what's printed. So the flags of England and Scotland are
   different trays, and each is as wide as a black flag. Other tags are dropped.
@@ -55,7 +60,7 @@ None.
   numbers of `m`.
 - A log is UTF-8, apart from its comments, and its lines end in LF or CR LF. Any other line break,
   such as a lone CR, a form feed or U+2028, is refused anywhere. Other control characters, apart
-  from tabs, are refused outside comments.
+  from tabs, are refused outside comments. So are direction overrides, embeddings and isolates.
 - Without `--tray`, the totals have an "All trays" row if more than one tray was loaded, and an
   empty log isn't an error.
 - A tray that's named twice with `--tray` is shown and counted once, where it was first named. So

@@ -41,9 +41,7 @@ pub fn parse_line(line: [u8]) -> Entry? {
 
   (before_comment, _) = line.cut('#')
   text = before_comment.utf8() else fail Unreadable.not_utf8
-  if text.char_list().any(char => char != '\t' and char.is_unsafe_to_print()) {
-    fail Unreadable.control_character
-  }
+  if text.chars.any(char => is_control(char)) { fail Unreadable.control_character }
 
   words = split_words(text)
   first = as_seen(try words.first())
@@ -86,6 +84,14 @@ fn is_line_break(char: Char) -> Bool {
   char is '\r' | '\u{b}' | '\u{c}' | '\u{85}' | '\u{2028}' | '\u{2029}'
 }
 
+// This includes direction overrides, embeddings and isolates, which reorder what the keeper sees.
+fn is_control(char: Char) -> Bool {
+  char != '\t' and char.is_unsafe_to_print() and not is_direction_mark(char)
+}
+
+// A Hebrew or Arabic editor adds these unseen.
+fn is_direction_mark(char: Char) -> Bool { char is '\u{200e}' | '\u{200f}' | '\u{61c}' }
+
 // If `#2 load oo` passed for a comment, so would every line about that tray. A date is no tray's
 // name, so any comment may touch one.
 fn has_hash_in_name(line: Str) -> Bool {
@@ -106,6 +112,8 @@ fn split_words(text: Str) -> List<Str> {
 fn as_seen(word: Str) -> Text {
   var visible = "", is_in_flag = false
   for char in word.chars {
+    // A mark never changes which tray is meant, so it doesn't end a flag's tags.
+    if is_direction_mark(char) { continue }
     is_in_flag = char == black_flag or (is_in_flag and is_tag(char))
     if is_in_flag or not unicode.is_default_ignorable(char) { visible.push_char(char) }
   }
