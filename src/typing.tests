@@ -5,7 +5,7 @@ import server/scenarios { CommandResult, run_command }
 import ./main
 
 // Picks a character that has a Unicode property. Each of the property's ranges is as likely.
-fn char_with(property: Str, pick: (u8, u16)) -> Char {
+pub fn char_with(property: Str, pick: (u8, u16)) -> Char {
   ranges = (unicode.property_ranges(property) else panic("the property exists")).chunks(2).list()
   range = ranges[Int(pick.0) % ranges.size]
   Char.of(u32(range[0] + Int(pick.1) % (range[1] - range[0] + 1))) else panic("it's a character")

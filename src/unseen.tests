@@ -1,13 +1,15 @@
 // A message shows the keeper the characters that a screen doesn't.
 import server/scenarios { CommandResult, run_command }
 import ./main
+import ./typing { char_with }
 
-// Expects the line to be refused, in a log where tray A has two eggs and tray H has room for them.
+const two_trays = "A load oo\nH empty ..\n"
+
+// Expects the line to be refused when it follows those of the two trays.
 fn expect_refusal(line: Str, reason: Str) {
   stderr = "hatch: line 3: {reason}\nhatch: 1 line refused, so there's no report\n"
   scenarios.run(main.main, autostart: false, () => {
-    expect run_command("", input: "A load oo\nH empty ..\n{line}\n")
-      == CommandResult { exit_code: 1, stderr }
+    expect run_command("", input: "{two_trays}{line}\n") == CommandResult { exit_code: 1, stderr }
   })
 }
 
@@ -50,4 +52,75 @@ test "an invisible character isn't blamed for a mistake that can be seen" with s
     ("A to B\u{200b}", "tray B hasn't been loaded or set up"),
   )
   expect_refusal(line, reason)
+}
+
+// Each line has an empty word, where an invisible character would stand alone.
+const good_lines: List<Text> = [
+  " 2027-03-01 ",
+  "B load oo  .o",
+  " B empty ..",
+  "A turn  ccw",
+  "A  1 dx",
+  "A  to H",
+  "A 1 mm  to H 1 mm",
+]
+
+table Unseen     | property: Str {
+  invisible      | "Default_Ignorable_Code_Point"
+  control        | "Control"
+  line_separator | "Line_Separator"
+}
+
+type Stray { word: u8, index: u8, kind: Unseen, pick: (u8, u16) }
+
+fn is_a_control(char: Char) -> Bool {
+  char is '\u{0}'..='\u{1f}' | '\u{7f}'..='\u{9f}' | '\u{2028}'..='\u{202e}'
+    | '\u{2066}'..='\u{2069}'
+}
+
+// Says whether a stray character in this word of a good line is a reason to refuse it.
+fn is_fault(char: Char, word: Str) -> Bool {
+  if word == "note" { return char.is_space() }
+  is_a_control(char) or word is not "" | "A" | "B" | "H" | "2027-03-01"
+}
+
+test "a line that looks right is accepted, or gets the number of its first fault" (
+  strays: List<Stray>,
+) with scenarios {
+  good_line = each(good_lines)
+  words = good_line.split(' ').list() + ["note"]
+  var typed = words.map(word => word.char_list())
+  for stray in strays {
+    char = char_with(stray.kind.property, stray.pick)
+    edit chars = typed[Int(stray.word) % words.size]
+
+    // A tab or an LF would show, and so would another line break in the middle of a word.
+    if char is '\t' | '\n' { continue }
+    chars.insert(
+      if char.is_space() { chars.size } else { Int(stray.index) % (chars.size + 1) },
+      char,
+    )
+  }
+
+  var line = "", faults = List<Char>()
+  for index, word in words {
+    if word == "note" { line.add("# ") }
+    for char in typed[index] {
+      line.push_char(char)
+      if char is not ' '..='~' and is_fault(char, word) { faults.push(char) }
+    }
+
+    line.add(" ")
+  }
+
+  if faults.first() is some(char) {
+    kind = if is_a_control(char) { control } else { invisible }
+    return expect_refusal(line, "{kind}, U+{Int(char).hex(4).upper_ascii()}")
+  }
+
+  scenarios.run(main.main, autostart: false, () => {
+    expected = run_command("", input: two_trays + good_line)
+    expect expected.exit_code == 0
+    expect run_command("", input: two_trays + line) == expected
+  })
 }
