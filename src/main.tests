@@ -194,7 +194,7 @@ test "a comment may touch a date, even if it reads like a load" with scenarios {
 
 test "a comment doesn't swallow the turn after a line separator" with scenarios {
   with_tool(() => {
-    expect_refusal("A load oo # set\u{2028}A turn half", "the line has a control character")
+    expect_refusal("A load oo # set\u{2028}A turn half", "the line has a control character, U+2028")
   })
 }
 
@@ -210,7 +210,7 @@ test "a line that can't be read is reported with its reason" with scenarios {
     expect_refusal("A load o0", "'0' can't be loaded: write o for an egg, and . for a gap")
     expect_refusal("A load o\nA turn CW", "a turn is cw, ccw or half")
     expect_refusal("A load o\nA 1 H", "'H' isn't a code: the codes are d i x h r - and .")
-    expect_refusal("A load o # new\rA 1 h", "the line has a control character")
+    expect_refusal("A load o # new\rA 1 h", "the line has a control character, U+000D")
     expect run_command("", input: ['A', 0xff]).stderr.lines().first()
       == "hatch: line 1: the line isn't UTF-8"
   })

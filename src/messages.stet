@@ -8,7 +8,8 @@ import ./view { Shape, Spot }
 pub fn unreadable(reason: Unreadable) -> Text {
   match reason {
     :not_utf8 => "the line isn't UTF-8"
-    :control_character => "the line has a control character"
+    :control_character(char) => "the line has a control character, {number_of(char)}"
+    :invisible_character(char) => "the line has an invisible character, {number_of(char)}"
     :hash_in_name => "a tray's name can't have a #: if this is a comment, put a space after the #"
     :unknown_line => "expected a date, 'TRAY load ROWS', 'TRAY empty ROWS', 'TRAY turn DIRECTION', "
       + "'TRAY ROW CODES', 'TRAY ROW CODES to TRAY ROW CODES' or 'TRAY to TRAY'"
@@ -51,6 +52,8 @@ pub fn bad_name(reason: BadName) -> Text {
       "tray {name} was set up empty, and eggs are listed under the tray where they were loaded"
   }
 }
+
+fn number_of(char: Char) -> Text { "U+{Int(char).hex(4).upper_ascii()}" }
 
 fn tray_refusal(name: Str, refusal: Refusal) -> Text {
   match refusal {

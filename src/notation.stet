@@ -20,7 +20,8 @@ pub data Half { tray: Text, row: Int, codes: List<Code> }
 
 pub type Unreadable =
   | not_utf8
-  | control_character
+  | control_character(Char)
+  | invisible_character(Char)
   | hash_in_name
   | unknown_line
   | bad_date
@@ -34,14 +35,23 @@ pub type Unreadable =
 
 // Returns none for a line that's blank, or only a comment.
 pub fn parse_line(line: [u8]) -> Entry? {
+  read_line(line) catch e { fail real_reason(line.utf8_lossy(), e) }
+}
+
+fn read_line(line: [u8]) -> Entry? {
   // A comment needn't be UTF-8, but it mustn't silently swallow what looks like an entry.
   whole_line = line.utf8_lossy()
-  if whole_line.chars.any(char => is_line_break(char)) { fail Unreadable.control_character }
+  if whole_line.chars.first_where(char => is_line_break(char)) is some(char) {
+    fail Unreadable.control_character(char)
+  }
+
   if has_hash_in_name(whole_line) { fail Unreadable.hash_in_name }
 
   (before_comment, _) = line.cut('#')
   text = before_comment.utf8() else fail Unreadable.not_utf8
-  if text.chars.any(char => is_control(char)) { fail Unreadable.control_character }
+  if text.chars.first_where(char => is_control(char)) is some(char) {
+    fail Unreadable.control_character(char)
+  }
 
   words = split_words(text)
   first = as_seen(try words.first())
@@ -75,6 +85,45 @@ pub fn parse_line(line: [u8]) -> Entry? {
   }
 }
 
+// A line that looks right can only be mended if the keeper is told what's hidden in it. But if it
+// would be refused in the same way without its unseen characters, they aren't the reason.
+fn real_reason(line: Str, reason: Unreadable) -> Unreadable {
+  if reason is :not_utf8 { return reason }
+
+  // Nothing in a comment is misplaced, but a # that was taken for part of a name began no comment.
+  (before_break, _) = unicode.split_prefix_where(line, char => not is_line_break(char))
+  (before_comment, _) = before_break.cut('#')
+  entry_text = if reason is :hash_in_name { before_break } else { before_comment }
+  culprit = first_misplaced(entry_text) else return reason
+
+  var visible = ""
+  for char in line.chars {
+    if not is_unseen(char) { visible.push_char(char) }
+  }
+
+  _ = read_line(visible) catch e {
+    if e == reason { return reason }
+  }
+
+  if is_control(culprit) { :control_character(culprit) } else { :invisible_character(culprit) }
+}
+
+// Finds a control character, or an invisible one that's part of a word other than a name or a date.
+fn first_misplaced(text: Str) -> Char? {
+  var earlier_words = List<Str>()
+  for word in unicode.words(text) {
+    is_name = earlier_words is [] | [_, "to"] | [_, _, _, "to"]
+    stands_alone = word.chars.all(char => is_unseen(char))
+    for char in word.chars {
+      if is_control(char) or (is_unseen(char) and not is_name and not stands_alone) { return char }
+    }
+
+    if not stands_alone { earlier_words.push(word) }
+  }
+
+  none
+}
+
 // Spells a name from outside the log as the log's names are spelled. Several words stay apart, and
 // so match no tray.
 pub fn parse_name(typed: Str) -> Text { split_words(typed).map(word => as_seen(word)).join(" ") }
@@ -83,6 +132,8 @@ pub fn parse_name(typed: Str) -> Text { split_words(typed).map(word => as_seen(w
 fn is_line_break(char: Char) -> Bool {
   char is '\r' | '\u{b}' | '\u{c}' | '\u{85}' | '\u{2028}' | '\u{2029}'
 }
+
+fn is_unseen(char: Char) -> Bool { is_control(char) or unicode.is_default_ignorable(char) }
 
 // This includes direction overrides, embeddings and isolates, which reorder what the keeper sees.
 fn is_control(char: Char) -> Bool {

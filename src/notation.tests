@@ -48,14 +48,15 @@ test "only a name or a date may hide an invisible character" {
   expect parse_line("\u{feff}A\u{a0}1\u{3000}h") == :row("A", 1, [:entry(:hatched)])
   expect parse_line("A 1 m to \u{200b}Hu\u{308}hner 1 m") == parse_line("A 1 m to Hühner 1 m")
   expect parse_line("A to \u{200b}Hu\u{308}hner") == :move_all("A", "Hühner")
-  expect parse_line("A load o\u{200b}o") fails :bad_layout('\u{200b}')
-  expect parse_line("A 1 d\u{ad}d") fails :bad_code('\u{ad}')
+  expect parse_line("A load o\u{200b}o") fails :invisible_character('\u{200b}')
+  expect parse_line("A 1 d\u{ad}d") fails :invisible_character('\u{ad}')
   expect parse_line(each("\u{200b} load o", "All\u{a0}trays load o")) fails :unknown_line
 }
 
 test "a line that can't be read is refused" {
   expect parse_line(['A', 0xff]) fails :not_utf8
-  expect parse_line(each("# note\rA 1 h", "A\u{1b} load o")) fails :control_character
+  expect parse_line("# note\rA 1 h") fails :control_character('\r')
+  expect parse_line("A\u{1b} load o") fails :control_character('\u{1b}')
   expect parse_line(each("2027-02-29", "1/3/27")) fails :bad_date
   expect parse_line("A load oo 3") fails :bad_layout('3')
   expect parse_line(each("A turn", "A turn left", "A turn cw cw")) fails :bad_turn
@@ -81,7 +82,10 @@ test "a direction override, embedding or isolate is refused outside a comment" {
     '\u{2069}',
   )
   expect parse_line("# {char}") is none
-  expect parse_line(
-    each("A{char} load o", "A {char} load o", "{char}2027-03-01")
-  ) fails :control_character
+  var refusal: Unreadable? = none
+  _ = parse_line(each("A{char} load o", "A {char} load o", "{char}2027-03-01")) catch e {
+    refusal = e
+  }
+
+  expect refusal == :control_character(char)
 }
