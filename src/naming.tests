@@ -182,6 +182,10 @@ test "a name that isn't a loaded tray's gets a message, and no report" with scen
   expect_bad_name("--tray ''", spring, "the log has no tray called ''")
 }
 
+test "a color code in a name is shown, and isn't sent to the terminal" with scenarios {
+  expect_bad_name("--tray 'B\u{1b}[31m'", "A load oo\n", `the log has no tray called 'B\x1b[31m'`)
+}
+
 test "a name matches a whole word, in the same case and alphabet" with scenarios {
   name = each("a", "\u{410}", "Bantams", "A C", "A,C", "Bantams -spring", "A#")
   expect_bad_name("--tray '{name}'", spring, "the log has no tray called '{name}'")
