@@ -1,4 +1,5 @@
 // A message shows the keeper the characters that a screen doesn't.
+import shlex
 import server/scenarios { CommandResult, run_command }
 import ./main
 import ./typing { char_with }
@@ -122,5 +123,41 @@ test "a line that looks right is accepted, or gets the number of its first fault
     expected = run_command("", input: two_trays + good_line)
     expect expected.exit_code == 0
     expect run_command("", input: two_trays + line) == expected
+  })
+}
+
+// A terminal acts on a sequence of characters, so these pieces can make whole ones.
+type Pasted = color(u8) | escape | bracket | letter | char(Unseen, pick: (u8, u16))
+
+fn pasted_text(piece: Pasted) -> Text {
+  match piece {
+    :color(number) => "\u{1b}[{number}m"
+    :escape => "\u{1b}"
+    :bracket => "["
+    :letter => "m"
+    :char(kind, pick) => "{char_with(kind.property, pick)}"
+  }
+}
+
+test "no message sends a control character to the terminal" (pieces: List<Pasted>) with scenarios {
+  pasted = pieces.map(piece => pasted_text(piece)).join("")
+  argument = shlex.join(["B" + pasted.replace("\u{0}", "")])  // An argument can't hold a NUL.
+  (arguments, log) = each(
+    ("--tray {argument}", ""),
+    ("--tray H --tray {argument}", two_trays),
+    (argument, ""),
+    ("--{argument}", ""),
+    ("", "B{pasted} 1 dd"),
+    ("", "{two_trays}A to B{pasted}"),
+    ("", "{two_trays}A 1 {pasted}q"),
+    ("", "B load {pasted}q\nB empty {pasted}q"),
+    ("", "{two_trays}A 1 mm to H 1 {pasted}q"),
+  )
+  scenarios.run(main.main, autostart: false, () => {
+    ran = run_command(arguments, input: log)
+    expect ran.exit_code != 0 and ran.stdout == "" and ran.stderr != ""
+    for message in ran.stderr.trim_suffix("\n").split('\n') {
+      expect message.starts_with("hatch: ") and not message.chars.any(char => is_a_control(char))
+    }
   })
 }
