@@ -23,6 +23,7 @@
 8. `--tray` only chooses what's shown. It has no part in how a log is read, or in the full report.
 9. Adding a comment after a date never changes the answer, unless it hides a line break.
 10. A direction mark in a name or a date never changes the answer.
+11. No message sends a control character from my log or from a tray's name to the terminal.
 
 ## Other rules
 
@@ -73,5 +74,6 @@
   an accent was typed don't matter. It may begin with a dash.
 - With `--tray`, the whole log is still checked. A refused line about any tray means no report and
   exit code 1, and the names aren't looked at.
-- Each name that isn't a loaded tray's gets its own message, even if the log is empty.
+- Each name that isn't a loaded tray's gets its own message, even if the log is empty. A control
+  character in it is shown as in a missing file's name, as in `B\x1b[31m`.
 - A tray may be called `Together`. With several trays, the sum is always the last row.

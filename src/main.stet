@@ -60,6 +60,9 @@ fn apply_line(edit incubator: Incubator, line: [u8], number: Int) -> Text? {
   none
 }
 
+// A message may quote what the keeper typed. By itself, print_error would let color codes through.
+fn print_message(message: Str) { io.print_error(system.unquoted_line("hatch: {message}")) }
+
 fn main() -> u8 {
   // A log with a refused line never gets a report, or exit code 0.
   claim before report.write(_, _, _) {
@@ -82,7 +85,7 @@ fn main() -> u8 {
     number += 1
     if apply_line(edit incubator, line, number) is some(reason) {
       refused += 1
-      io.print_error("hatch: line {number}: {reason}")
+      print_message("line {number}: {reason}")
     }
   }) catch e {
     return io.report(2, "hatch: {e}")
@@ -90,7 +93,7 @@ fn main() -> u8 {
 
   // A refused turn or removal makes the lines after it doubtful, so no report can be trusted.
   if refused > 0 {
-    io.print_error("hatch: {refused.with_noun("line")} refused, so there's no report")
+    print_message("{refused.with_noun("line")} refused, so there's no report")
     return 1
   }
 
@@ -100,7 +103,7 @@ fn main() -> u8 {
     (batches.all(incubator), "All trays")
   } else {
     named = batches.named(incubator, names) catch e {
-      for mistake in e.mistakes { io.print_error("hatch: {messages.bad_name(mistake)}") }
+      for mistake in e.mistakes { print_message(messages.bad_name(mistake)) }
       return 2
     }
 
