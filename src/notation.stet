@@ -88,7 +88,7 @@ fn read_line(line: [u8]) -> Entry? {
 // A line that looks right can only be mended if the keeper is told what's hidden in it. But if it
 // would be refused in the same way without its unseen characters, they aren't the reason.
 fn real_reason(line: Str, reason: Unreadable) -> Unreadable {
-  if reason is :not_utf8 { return reason }
+  if reason is :not_utf8 or not line.chars.any(char => is_unseen(char)) { return reason }
 
   // Nothing in a comment is misplaced, but a # that was taken for part of a name began no comment.
   (before_break, _) = unicode.split_prefix_where(line, char => not is_line_break(char))
