@@ -59,10 +59,9 @@
 - A line with several mistakes is reported once: for the first thing that can't be read, or else for
   the first that's impossible. In a move, the left half comes first, then the right, and then the
   numbers of `m`.
-- An invisible character in a word that's neither a name nor a date is refused. If a line is refused
-  for an invisible or control character, the message gives the number of the first that isn't allowed
-  where it is, as in `U+200B`. A line that would get the same message without them, such as one that
-  also has `left` for a turn, gets that message first.
+- If a line is refused for an invisible or control character, the message gives the number of the
+  first one that isn't allowed where it is. A line that would get the same message without them,
+  such as one that also has `left` for a turn, keeps that message.
 - A log is UTF-8, apart from its comments, and its lines end in LF or CR LF. Any other line break,
   such as a lone CR, a form feed or U+2028, is refused anywhere. Other control characters, apart
   from tabs, are refused outside comments. So are direction overrides, embeddings and isolates.

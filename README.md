@@ -52,6 +52,22 @@ Row 1 is the one farthest from you, and a row reads from left to right.
 | `x` | dead | `.` | empty |
 | `h` | hatched | `m` | moved, only in a move |
 
+Invisible characters, such as a zero-width space or a direction mark, are dropped from a name or a
+date, and ignored if they stand alone between words. Flags such as England's and Scotland's are kept
+whole, so they name different trays. In any other word, an invisible character is refused. So is a
+control character outside a comment, and an odd line break anywhere. The message gives its number:
+
+    hatch: line 2: the line has an invisible character, U+200B
+
+### Three mistakes that get no warning
+
+- **A chick counts as hatched only if you write `h` before `r`.** Write `A 1 hh` and then `A 1 rr`.
+  With `r` alone, it counts as removed.
+- **A day that's pasted twice turns the tray twice,** since a date may be repeated and every turn
+  counts. Later checks then land on the wrong eggs.
+- **A log must end with a line ending before another is joined to it,** as by `cat`. Otherwise two
+  lines run together, and if the first ends in a comment, the second is lost.
+
 ## Moving eggs
 
     2027-03-01
@@ -172,7 +188,9 @@ These are only tested:
 - reading the notation, including what's a comment, which tray a name means, and refusing an `m` in
   an ordinary row or a code other than `m`, `-` and `.` in a right half
 - printing each refusal, with its line number and the right reason, including the tray and the
-  earlier line that the reason names
+  earlier line that the reason names, or the number of an invisible or control character
+- ignoring a comment after a date, and a direction mark in a name or a date
+- keeping control characters out of every message
 - reading `--tray`: which tray a name means, keeping every name in the order that you typed them,
   showing all trays if you named none, and giving a message and no report for a refused name
 - printing a report for every log with no refused line or name: showing each chosen tray
@@ -183,8 +201,8 @@ These are only tested:
 The tests compare the whole command with a model that really moves its eggs. Their generated logs
 interleave up to four trays of up to 12 by 12 with moves, dates, comments and mistakes, and some are
 300 lines long. They compare both the full report and that of some named trays. Other tests generate
-odd names and comments. Scripts also run logs of 90,000 eggs, with 400,000 turns or 200,000 moves,
-and name 10,000 of 50,000 trays.
+odd names, flags, comments and unseen characters. Scripts also run logs of 90,000 eggs, with 400,000
+turns or 200,000 moves, and name 10,000 of 50,000 trays.
 
 It isn't proved that `hatch` never crashes. Where the compiler can't rule out an overflow, a
 position outside its tray or a missing egg, that's checked at run time, and would stop the command
