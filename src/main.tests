@@ -40,6 +40,50 @@ test "a log is read from a file or standard input" with scenarios {
   })
 }
 
+test "a log with a byte-order mark, CR LF and no last line ending is read whole" with scenarios {
+  log = """
+    \u{feff}2027-03-01
+    A load ooo oo.
+    2027-03-08
+    A 1 did
+    A 1 -r-
+    A turn ccw
+    2027-03-22
+    A 1 h.
+    A 2 .r
+    A 3 x-
+    A 1 r.
+    """
+  stdout = """
+    Tray A
+      Egg 1.1: dead
+        2027-03-01  loaded      row 1, position 1 (line 2)
+        2027-03-08  developing  row 1, position 1 (line 4)
+        2027-03-22  dead        row 3, position 1 (line 10)
+      Egg 1.2: infertile
+        2027-03-01  loaded      row 1, position 2 (line 2)
+        2027-03-08  infertile   row 1, position 2 (line 4)
+        2027-03-08  removed     row 1, position 2 (line 5)
+      Egg 1.3: hatched
+        2027-03-01  loaded      row 1, position 3 (line 2)
+        2027-03-08  developing  row 1, position 3 (line 4)
+        2027-03-22  hatched     row 1, position 1 (line 8)
+        2027-03-22  removed     row 1, position 1 (line 11)
+      Egg 2.1: incubating
+        2027-03-01  loaded      row 2, position 1 (line 2)
+      Egg 2.2: removed
+        2027-03-01  loaded      row 2, position 2 (line 2)
+        2027-03-22  removed     row 2, position 2 (line 9)
+
+    Tray  Loaded  Hatched  Infertile  Dead  Removed  Incubating  Hatch rate
+    A          5        1          1     1        1           1         20%
+
+    """
+  with_tool(() => {
+    expect run_command("-", input: log.replace("\n", "\r\n")) == CommandResult { stdout }
+  })
+}
+
 test "the totals count each egg once, whether or not it's still in its tray" with scenarios {
   log = """
     Hens load ooooo ooooo ooooo
@@ -169,6 +213,13 @@ test "a tray that's named #2 isn't taken for a comment" with scenarios {
       "A load oo\n#2 load ooo",
       "a tray's name can't have a #: if this is a comment, put a space after the #",
     )
+  })
+}
+
+test "a comment that reads like an empty tray is still a comment" with scenarios {
+  with_tool(() => {
+    expect run_command("", input: "#B empty ..\nH empty ... ...\nH turn cw\nH 3 ..\n")
+      == CommandResult { stdout: "No trays are loaded.\n" }
   })
 }
 

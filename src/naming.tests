@@ -219,3 +219,34 @@ test "a refused line stops the report, whichever tray is named" with scenarios {
     stderr,
   })
 }
+
+test "a refused line is reported in place of a bad name" with scenarios {
+  stderr = """
+    hatch: line 4: tray A, row 1, position 1 is marked hatched, but egg 1.2 was removed on line 2
+    hatch: 1 line refused, so there's no report
+
+    """
+  log = "A load oo\nA 1 -r\nA turn half\nA 1 h-\n"
+  expect_result("--tray Z", log, CommandResult { exit_code: 1, stderr })
+}
+
+test "a tray that's named in two spellings is shown once" with scenarios {
+  report = """
+    Tray Hühner
+      Egg 1.1: hatched
+        no date     loaded      row 1, position 1 (line 1)
+        no date     hatched     row 1, position 1 (line 3)
+      Egg 1.2: hatched
+        no date     loaded      row 1, position 2 (line 1)
+        no date     hatched     row 1, position 2 (line 3)
+      Egg 1.3: removed
+        no date     loaded      row 1, position 3 (line 1)
+        no date     removed     row 1, position 3 (line 3)
+
+    Tray    Loaded  Hatched  Infertile  Dead  Removed  Incubating  Hatch rate
+    Hühner       3        2          0     0        1           0         66%
+
+    """
+  log = "Hühner load ooo\nB load o\nHühner 1 hhr\n"
+  expect_report("--tray Hu\u{308}hner --tray Hühner\u{200b}", log, report)
+}

@@ -292,6 +292,26 @@ test "a direction mark is dropped from a name or a date, and ignored between wor
   })
 }
 
+test "a direction mark doesn't end a flag's tags" with scenarios {
+  marked = england.replace("\u{e0062}", "\u{e0062}\u{200f}")
+  stdout = """
+    Tray {england}
+      Egg 1.1: hatched
+        no date     loaded      row 1, position 1 (line 1)
+        no date     hatched     row 1, position 1 (line 2)
+      Egg 1.2: dead
+        no date     loaded      row 1, position 2 (line 1)
+        no date     dead        row 1, position 2 (line 2)
+
+    Tray  Loaded  Hatched  Infertile  Dead  Removed  Incubating  Hatch rate
+    {england}         2        1          0     1        0           0         50%
+
+    """
+  scenarios.run(main.main, autostart: false, () => {
+    expect run_command("", input: "{england} load oo\n{marked} 1 hx\n") == CommandResult { stdout }
+  })
+}
+
 table DirectionMark | char: Char {
   left_to_right     | '\u{200e}'
   right_to_left     | '\u{200f}'

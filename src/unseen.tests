@@ -26,8 +26,10 @@ test "a line that's refused for an invisible character gets its number" with sce
     ("B lo\u{e0067}ad oo", "E0067"),
     ("A \u{feff}1 dd", "FEFF"),
     ("A\u{200b} \u{200c} 1 mm to H\u{200d} 1\u{2060} mm\u{feff}", "2060"),
+    ("A\u{200b} 1 mm to H\u{200d} 1\u{2060} mm", "2060"),
     ("A 1 d\u{200b}d\u{1b} # \u{2028}", "200B"),
     ("A 1 \u{200b}qd", "200B"),
+    ("A turn left\u{200b} \u{1b}", "200B"),
   )
   expect_refusal(line, "{invisible}, U+{number}")
 }
@@ -39,6 +41,10 @@ test "a line that's refused for a control character gets its number" with scenar
     ("A 1 dd # \u{1b}\u{200b}\u{c}A turn cw", "000C"),
     ("2027-03-01\u{1b}# load day", "001B"),
     ("#\u{7f} load day", "007F"),
+    ("A 1 \u{200b}\u{1b} dd", "001B"),
+    ("A to H\u{200b} \u{1b}", "001B"),
+    ("\u{1b} #B load o", "001B"),
+    ("#B load o\u{200b}\u{c}", "000C"),
   )
   expect_refusal(line, "{control}, U+{number}")
 }
@@ -50,6 +56,10 @@ test "an invisible character isn't blamed for a mistake that can be seen" with s
     ("A turn left\u{200b}", "a turn is cw, ccw or half"),
     ("2027-03-01 A\u{200f} turn cw", "a date goes on a line of its own"),
     ("2027-02-30\u{200b}", "expected a real date, written as YYYY-MM-DD"),
+    (
+      "#B\u{1b} load o\u{200b}",
+      "a tray's name can't have a #: if this is a comment, put a space after the #",
+    ),
     ("A to B\u{200b}", "tray B hasn't been loaded or set up"),
   )
   expect_refusal(line, reason)
