@@ -1,4 +1,4 @@
-import ./notation { parse_line }
+import ./lines { parse_line }
 
 fn replay(log: Str) -> Incubator {
   var incubator = Incubator()

@@ -7,9 +7,10 @@ import cli
 import io
 import system
 import ./batches
+import ./characters
 import ./incubator { Incubator }
+import ./lines
 import ./messages
-import ./notation
 import ./report
 
 // Reads an incubator log, and prints each egg's history and each tray's totals.
@@ -38,7 +39,7 @@ Options is cli.Cli { log as "LOG", trays as "--tray NAME" }
 
 // Applies a line, or else says why it's refused.
 fn apply_line(edit incubator: Incubator, line: [u8], number: Int) -> Text? {
-  claim if notation.parse_line(line) returns parsed {
+  claim if lines.parse_line(line) returns parsed {
     if parsed is some(entry) {
       (result is none) == (old incubator).allows(entry)
         and (result is not none or incubator.is_after(old incubator, entry, number))
@@ -55,7 +56,7 @@ fn apply_line(edit incubator: Incubator, line: [u8], number: Int) -> Text? {
   claim Incubator.apply.calls.size <= 1
   claim every Incubator.apply(applied, _, _) returned _ { identical(incubator, applied) }
 
-  parsed = notation.parse_line(line) catch e { return messages.unreadable(e) }
+  parsed = lines.parse_line(line) catch e { return messages.unreadable(e) }
   incubator.apply(try parsed, number) catch e { return messages.rejection(e) }
   none
 }
@@ -98,7 +99,7 @@ fn main() -> u8 {
   }
 
   // A tray that's named twice mustn't be counted twice.
-  names = Set.of(options.trays.map(name => notation.parse_name(name.text())))
+  names = Set.of(options.trays.map(name => characters.parse_name(name.text())))
   (shown, sum_label) = if names.is_empty() {
     (batches.all(incubator), "All trays")
   } else {

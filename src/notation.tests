@@ -1,3 +1,5 @@
+import ./lines { parse_line }
+
 test "each kind of line" {
   expect parse_line("2027-03-01") == :date(time.Date { year: 2027, month: 3, day: 1 })
   expect parse_line("A load oo .o") == :load("A", [[true, true], [false, true]])
