@@ -1,8 +1,8 @@
 // Compares the command with a model that really moves its eggs around, one quarter turn at a time.
 // The model shares no code with the program.
 import random
-import server/scenarios { run_command }
-import ./main
+import server/scenarios
+import ./helpers { run_hatch, single_spaced }
 
 table Mark   | code: Str {
   developing | "d"
@@ -378,16 +378,12 @@ fn Keeper.report(self, names: [Name], sum_label: Str) -> List<Text> {
   lines + ["Tray Loaded Hatched Infertile Dead Removed Incubating Hatch rate"] + totals
 }
 
-fn single_spaced(report: Str) -> List<Text> {
-  report.lines().map(line => line.words().list().join(" "))
-}
-
 fn Keeper.expect_report_on(self, names: [Name], log: Str) {
   var distinct_names = List<Name>()
   for name in names { distinct_names.push_unique(name) }
   bad_names = distinct_names.filter(name => not @eggs.any(egg => egg.loaded_in == name))
 
-  ran = run_command(names.map(name => "--tray {name.word}").join(" "), input: log)
+  ran = run_hatch(log, names.map(name => "--tray {name.word}").join(" "))
   messages = ran.stderr.lines()
   expect messages.size == bad_names.size
   for index, name in bad_names {
@@ -414,20 +410,18 @@ fn expect_agreement(steps: [Step], names: [Name] = []) {
 
   log = keeper.log.map(line => line.text)
   corrected_log = keeper.log.map(line => if line.is_possible { line.text } else { "# {line.text}" })
-  scenarios.run(main.main, autostart: false, () => {
-    ran = run_command("", input: log.join("\n"))
-    expect ran.exit_code == if impossible.is_empty() { 0 } else { 1 }
-    expect impossible.is_empty() or ran.stdout == ""
-    expect ran.stderr.lines()
-        .filter(line => line.starts_with("hatch: line "))
-        .map(line => "{line.split(':').list()[1]}")
-      == impossible
+  ran = run_hatch(log.join("\n"))
+  expect ran.exit_code == if impossible.is_empty() { 0 } else { 1 }
+  expect impossible.is_empty() or ran.stdout == ""
+  expect ran.stderr.lines()
+      .filter(line => line.starts_with("hatch: line "))
+      .map(line => "{line.split(':').list()[1]}")
+    == impossible
 
-    corrected = run_command("", input: corrected_log.join("\n"))
-    expect corrected.exit_code == 0 and corrected.stderr == ""
-    expect single_spaced(corrected.stdout) == keeper.report(keeper.trays.keys(), "All trays")
-    if not names.is_empty() { keeper.expect_report_on(names, corrected_log.join("\n")) }
-  })
+  corrected = run_hatch(corrected_log.join("\n"))
+  expect corrected.exit_code == 0 and corrected.stderr == ""
+  expect single_spaced(corrected.stdout) == keeper.report(keeper.trays.keys(), "All trays")
+  if not names.is_empty() { keeper.expect_report_on(names, corrected_log.join("\n")) }
 }
 
 // In a small tray, the same egg is written about again and again.

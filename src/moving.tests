@@ -1,20 +1,6 @@
 // Runs logs with moves through the real main.
-import server/scenarios { CommandResult, run_command }
-import ./main
-
-fn expect_result(log: Str, expected: CommandResult) {
-  scenarios.run(main.main, autostart: false, () => {
-    expect run_command("", input: log) == expected
-  })
-}
-
-fn expect_report(log: Str, stdout: Str) { expect_result(log, CommandResult { stdout }) }
-
-// Expects this line, and no other, to be refused.
-fn expect_refusal(log: Str, line: Int, reason: Str) {
-  stderr = "hatch: line {line}: {reason}\nhatch: 1 line refused, so there's no report\n"
-  expect_result(log, CommandResult { exit_code: 1, stderr })
-}
+import server/scenarios
+import ./helpers { expect_refusal, expect_report }
 
 test "a whole tray is moved as both trays face" with scenarios {
   log = """

@@ -1,6 +1,6 @@
 // Runs the real main with `--tray`.
-import server/scenarios { CommandResult, run_command }
-import ./main
+import server/scenarios { CommandResult }
+import ./helpers { expect_refusal, expect_report, run_hatch, single_spaced }
 
 const spring = """
   2027-03-01
@@ -14,18 +14,8 @@ const spring = """
 
   """
 
-fn expect_result(arguments: Str, log: Str, expected: CommandResult) {
-  scenarios.run(main.main, autostart: false, files: [("spring.log", spring)], () => {
-    expect run_command(arguments, input: log) == expected
-  })
-}
-
-fn expect_report(arguments: Str, log: Str, stdout: Str) {
-  expect_result(arguments, log, CommandResult { stdout })
-}
-
-fn expect_bad_name(arguments: Str, log: Str, reason: Str) {
-  expect_result(arguments, log, CommandResult { exit_code: 2, stderr: "hatch: {reason}\n" })
+fn expect_bad_name(log: Str, reason: Str, arguments: Str) {
+  expect run_hatch(log, arguments) == CommandResult { exit_code: 2, stderr: "hatch: {reason}\n" }
 }
 
 test "one tray has no Together row, even if it's named twice" with scenarios {
@@ -44,7 +34,7 @@ test "one tray has no Together row, even if it's named twice" with scenarios {
     C          3        1          1     0        0           1         33%
 
     """
-  expect_report(each("--tray C", "--tray C --tray C"), spring, report)
+  expect_report(spring, report, each("--tray C", "--tray C --tray C"))
 }
 
 test "trays are shown and counted once, in the order of their naming" with scenarios {
@@ -73,8 +63,10 @@ test "trays are shown and counted once, in the order of their naming" with scena
     Together       5        3          1     0        0           1         60%
 
     """
-  expect_report("--tray C --tray A spring.log", "", report)
-  expect_report("--tray C spring.log --tray=A --tray C", "", report)
+  expect run_hatch("", "--tray C --tray A spring.log", files: [("spring.log", spring)])
+    == CommandResult { stdout: report }
+  expect run_hatch("", "--tray C spring.log --tray=A --tray C", files: [("spring.log", spring)])
+    == CommandResult { stdout: report }
 }
 
 test "the sum is called Together even if every tray is named" with scenarios {
@@ -98,7 +90,7 @@ test "the sum is called Together even if every tray is named" with scenarios {
     Together       3        2          0     0        1           0         66%
 
     """
-  expect_report("--tray B --tray A", "A load oo\nB load o\nA 1 hr\nB 1 h\n", report)
+  expect_report("A load oo\nB load o\nA 1 hr\nB 1 h\n", report, "--tray B --tray A")
 }
 
 test "a named tray's eggs are those that were loaded in it" with scenarios {
@@ -129,7 +121,7 @@ test "a named tray's eggs are those that were loaded in it" with scenarios {
     A          2        1          0     0        0           1         50%
 
     """
-  expect_report("--tray A", log, report)
+  expect_report(log, report, "--tray A")
 }
 
 test "with no names, every tray is shown" with scenarios {
@@ -164,70 +156,55 @@ test "with no names, every tray is shown" with scenarios {
     All trays            6        3          1     1        0           1         50%
 
     """
-  expect_report("", spring, report)
+  expect_report(spring, report)
 }
 
 test "a name that isn't a loaded tray's gets a message, and no report" with scenarios {
   expect_bad_name(
-    "--tray A --tray bantams-spring",
     spring,
     "the log has no tray called 'bantams-spring'",
+    "--tray A --tray bantams-spring",
   )
   expect_bad_name(
-    "--tray Basket",
     "A load oo\nBasket empty ..\nA to Basket\nBasket 1 hh\n",
     "tray Basket was set up empty, and eggs are listed under the tray where they were loaded",
+    "--tray Basket",
   )
-  expect_bad_name("--tray A", "", "the log has no tray called 'A'")
-  expect_bad_name("--tray ''", spring, "the log has no tray called ''")
+  expect_bad_name("", "the log has no tray called 'A'", "--tray A")
+  expect_bad_name(spring, "the log has no tray called ''", "--tray ''")
 }
 
 test "a color code in a name is shown, and isn't sent to the terminal" with scenarios {
-  expect_bad_name("--tray 'B\u{1b}[31m'", "A load oo\n", `the log has no tray called 'B\x1b[31m'`)
+  expect_bad_name("A load oo\n", `the log has no tray called 'B\x1b[31m'`, "--tray 'B\u{1b}[31m'")
 }
 
 test "a name matches a whole word, in the same case and alphabet" with scenarios {
   name = each("a", "\u{410}", "Bantams", "A C", "A,C", "Bantams -spring", "A#")
-  expect_bad_name("--tray '{name}'", spring, "the log has no tray called '{name}'")
+  expect_bad_name(spring, "the log has no tray called '{name}'", "--tray '{name}'")
 }
 
 test "a tray can be named, even if it looks like an option or the sum" with scenarios {
   name = each("-north", "--help", "-", "Together")
-  scenarios.run(main.main, autostart: false, () => {
-    ran = run_command("--tray {name} --tray A", input: "A load o\nB load o\n{name} load oo\nA 1 h")
-    expect ran.stdout.lines().last_items(3).map(row => row.words().list().join(" "))
-      == ["{name} 2 0 0 0 0 2 0%", "A 1 1 0 0 0 0 100%", "Together 3 1 0 0 0 2 33%"]
-  })
+  ran = run_hatch("A load o\nB load o\n{name} load oo\nA 1 h", "--tray {name} --tray A")
+  expect single_spaced(ran.stdout).last_items(3)
+    == ["{name} 2 0 0 0 0 2 0%", "A 1 1 0 0 0 0 100%", "Together 3 1 0 0 0 2 33%"]
 }
 
 test "each bad name is reported, once" with scenarios {
   stderr = "hatch: the log has no tray called 'c'\nhatch: the log has no tray called 'B'\n"
-  expect_result("--tray c --tray A --tray B --tray c", spring, CommandResult {
-    exit_code: 2,
-    stderr,
-  })
+  expect run_hatch(spring, "--tray c --tray A --tray B --tray c")
+    == CommandResult { exit_code: 2, stderr }
 }
 
 test "a refused line stops the report, whichever tray is named" with scenarios {
-  stderr = """
-    hatch: line 3: a turn is cw, ccw or half
-    hatch: 1 line refused, so there's no report
-
-    """
-  expect_result("--tray {each("A", "B", "C")}", "A load o\nB load o\nB turn left", CommandResult {
-    exit_code: 1,
-    stderr,
-  })
+  reason = "a turn is cw, ccw or half"
+  expect_refusal("A load o\nB load o\nB turn left", 3, reason, "--tray {each("A", "B", "C")}")
 }
 
 test "a refused line is reported in place of a bad name" with scenarios {
-  stderr = """
-    hatch: line 4: tray A, row 1, position 1 is marked hatched, but egg 1.2 was removed on line 2
-    hatch: 1 line refused, so there's no report
-
-    """
+  reason = "tray A, row 1, position 1 is marked hatched, but egg 1.2 was removed on line 2"
   log = "A load oo\nA 1 -r\nA turn half\nA 1 h-\n"
-  expect_result("--tray Z", log, CommandResult { exit_code: 1, stderr })
+  expect_refusal(log, 4, reason, "--tray Z")
 }
 
 test "a tray that's named in two spellings is shown once" with scenarios {
@@ -248,5 +225,5 @@ test "a tray that's named in two spellings is shown once" with scenarios {
 
     """
   log = "Hühner load ooo\nB load o\nHühner 1 hhr\n"
-  expect_report("--tray Hu\u{308}hner --tray Hühner\u{200b}", log, report)
+  expect_report(log, report, "--tray Hu\u{308}hner --tray Hühner\u{200b}")
 }

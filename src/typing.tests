@@ -1,8 +1,8 @@
 // A log means what the keeper sees in it, whichever editor or keyboard it came from.
 import shlex
 import unicode
-import server/scenarios { CommandResult, run_command }
-import ./main
+import server/scenarios { CommandResult }
+import ./helpers { expect_refusal, expect_report, run_hatch, single_spaced }
 
 // Picks a character that has a Unicode property. Each of the property's ranges is as likely.
 pub fn char_with(property: Str, pick: (u8, u16)) -> Char {
@@ -62,11 +62,9 @@ test "names that look the same are the same tray" (
     typed.add("{disguised(first, disguises[index])}{rest}\n")
   }
 
-  scenarios.run(main.main, autostart: false, () => {
-    expected = run_command("", input: plain)
-    expect expected.exit_code == if is_loaded_again { 1 } else { 0 }
-    expect run_command("", input: typed) == expected
-  })
+  expected = run_hatch(plain)
+  expect expected.exit_code == if is_loaded_again { 1 } else { 0 }
+  expect run_hatch(typed) == expected
 }
 
 test "a name after --tray means the tray that it looks like" (
@@ -75,11 +73,9 @@ test "a name after --tray means the tray that it looks like" (
 ) with scenarios {
   arguments =
     shlex.join(["--tray", disguised("Hühner", first), "--tray", disguised("Hühner", second)])
-  scenarios.run(main.main, autostart: false, () => {
-    expected = run_command("", input: "Hühner load oo\n")
-    expect expected.exit_code == 0
-    expect run_command(arguments, input: "Hühner load oo\nA load o\n") == expected
-  })
+  expected = run_hatch("Hühner load oo\n")
+  expect expected.exit_code == 0
+  expect run_hatch("Hühner load oo\nA load o\n", arguments) == expected
 }
 
 // Names are made of what means something elsewhere in the notation.
@@ -99,19 +95,17 @@ test "a tray is counted or refused, whatever its name" (first: Piece, rest: List
   pieces = [first] + rest
   name = pieces.map(piece => piece.text).join("")
   log = "{name} load oo\n{name} 1 hx\n"
-  scenarios.run(main.main, autostart: false, () => {
-    ran = run_command("", input: log)
-    if pieces.all(piece => piece is :hash) or pieces is [:date, :hash, ..] {
-      // This is how a comment begins, alone or after a date.
-      expect ran == CommandResult { stdout: "No trays are loaded.\n" }
-    } else if pieces.has(:hash) or name == Piece.date.text {
-      expect ran.exit_code == 1 and ran.stderr.starts_with("hatch: line 1: ")
-    } else {
-      expect ran.exit_code == 0
-      expect ran.stdout.words().list().last_items(8).join(" ") == "{name} 2 1 0 1 0 0 50%"
-      expect run_command(shlex.join(["--tray", name]), input: log + "Other load o\n") == ran
-    }
-  })
+  ran = run_hatch(log)
+  if pieces.all(piece => piece is :hash) or pieces is [:date, :hash, ..] {
+    // This is how a comment begins, alone or after a date.
+    expect ran == CommandResult { stdout: "No trays are loaded.\n" }
+  } else if pieces.has(:hash) or name == Piece.date.text {
+    expect ran.exit_code == 1 and ran.stderr.starts_with("hatch: line 1: ")
+  } else {
+    expect ran.exit_code == 0
+    expect single_spaced(ran.stdout).last() == "{name} 2 1 0 1 0 0 50%"
+    expect run_hatch(log + "Other load o\n", shlex.join(["--tray", name])) == ran
+  }
 }
 
 // This is any white space that doesn't just move along the line.
@@ -126,16 +120,14 @@ test "a comment hides the rest of its line, and never the next" (pick: (u8, u16)
   // In Windows-1252, this byte is an ellipsis, and not a line break.
   note: List<u8> = if is_utf8 { ['a'] } else { [0x85] }
   log = concat(["A load oo #", note, "{char}A turn half\nA 1 hx\n"])
-  scenarios.run(main.main, autostart: false, () => {
-    ran = run_command("", input: log)
-    if char == '\n' {
-      expect ran == run_command("", input: "A load oo\nA turn half\nA 1 hx\n")
-    } else if starts_new_line(char) {
-      expect ran.exit_code == 1 and ran.stderr.starts_with("hatch: line 1: ")
-    } else {
-      expect ran == run_command("", input: "A load oo\nA 1 hx\n")
-    }
-  })
+  ran = run_hatch(log)
+  if char == '\n' {
+    expect ran == run_hatch("A load oo\nA turn half\nA 1 hx\n")
+  } else if starts_new_line(char) {
+    expect ran.exit_code == 1 and ran.stderr.starts_with("hatch: line 1: ")
+  } else {
+    expect ran == run_hatch("A load oo\nA 1 hx\n")
+  }
 }
 
 // One date is accepted, and the other is too early. A comment may end in any byte but a line break.
@@ -150,25 +142,19 @@ test "a comment after a date never changes the answer" (
   comment =
     "#" + touching.map(piece => piece.text).join("") + words.map(word => " {word.text}").join("")
   ending: List<u8> = if last_byte is '\n'..='\r' { [] } else { [' ', last_byte] }
-  scenarios.run(main.main, autostart: false, () => {
-    expect run_command("", input: concat([start, comment, ending, "\nA load oo\n"]))
-      == run_command("", input: start + "\nA load oo\n")
-  })
+  expect run_hatch(concat([start, comment, ending, "\nA load oo\n"]))
+    == run_hatch(start + "\nA load oo\n")
 }
 
 const england = "\u{1f3f4}\u{e0067}\u{e0062}\u{e0065}\u{e006e}\u{e0067}\u{e007f}"
 const scotland = "\u{1f3f4}\u{e0067}\u{e0062}\u{e0073}\u{e0063}\u{e0074}\u{e007f}"
 
 test "a check for Scotland's flag doesn't land on England's" with scenarios {
-  stderr = """
-    hatch: line 2: tray {scotland} hasn't been loaded or set up
-    hatch: 1 line refused, so there's no report
-
-    """
-  scenarios.run(main.main, autostart: false, () => {
-    expect run_command("", input: "{england} load oo\n{scotland} 1 hh\n")
-      == CommandResult { exit_code: 1, stderr }
-  })
+  expect_refusal(
+    "{england} load oo\n{scotland} 1 hh\n",
+    2,
+    "tray {scotland} hasn't been loaded or set up",
+  )
 }
 
 test "England's and Scotland's flags are two trays, each as wide as a black flag" with scenarios {
@@ -193,9 +179,7 @@ test "England's and Scotland's flags are two trays, each as wide as a black flag
     Together       3        1          1     1        0           0         33%
 
     """
-  scenarios.run(main.main, autostart: false, () => {
-    expect run_command("--tray {scotland} --tray {england}", input: log) == CommandResult { stdout }
-  })
+  expect run_hatch(log, "--tray {scotland} --tray {england}") == CommandResult { stdout }
 }
 
 const black_flag = "\u{1f3f4}"
@@ -243,23 +227,19 @@ test "names are one tray only if they look the same, and are printed as they loo
   first = drawn_name(start + [first_end])
   second = drawn_name(start + [second_end])
   log = "{first.typed} load oo\n"
-  scenarios.run(main.main, autostart: false, () => {
-    report = run_command("", input: "{first.plain} load oo\n").stdout
-    expect run_command("", input: log)
-      == CommandResult { stdout: report.replace(first.plain, first.seen) }
+  report = run_hatch("{first.plain} load oo\n").stdout
+  expect_report(log, report.replace(first.plain, first.seen))
 
-    checked = run_command("", input: log + "{second.typed} 1 hh\n")
-    named = run_command("--tray {second.typed}", input: log)
-    moved =
-      run_command("", input: log + "{second.typed} empty ..\n{first.typed} to {second.typed}\n")
-    if first.seen == second.seen {
-      expect (checked.exit_code, named.exit_code, moved.exit_code) == (0, 0, 1)
-    } else {
-      expect (checked.exit_code, named.exit_code, moved.exit_code) == (1, 2, 0)
-      expect checked.stderr.contains("tray {second.seen} hasn't been loaded")
-      expect named.stderr == "hatch: the log has no tray called '{second.seen}'\n"
-    }
-  })
+  checked = run_hatch(log + "{second.typed} 1 hh\n")
+  named = run_hatch(log, "--tray {second.typed}")
+  moved = run_hatch(log + "{second.typed} empty ..\n{first.typed} to {second.typed}\n")
+  if first.seen == second.seen {
+    expect (checked.exit_code, named.exit_code, moved.exit_code) == (0, 0, 1)
+  } else {
+    expect (checked.exit_code, named.exit_code, moved.exit_code) == (1, 2, 0)
+    expect checked.stderr.contains("tray {second.seen} hasn't been loaded")
+    expect named.stderr == "hatch: the log has no tray called '{second.seen}'\n"
+  }
 }
 
 test "a direction mark is dropped from a name or a date, and ignored between words" with scenarios {
@@ -287,9 +267,7 @@ test "a direction mark is dropped from a name or a date, and ignored between wor
     A          2        1          0     1        0           0         50%
 
     """
-  scenarios.run(main.main, autostart: false, () => {
-    expect run_command("", input: log) == CommandResult { stdout }
-  })
+  expect_report(log, stdout)
 }
 
 test "a direction mark doesn't end a flag's tags" with scenarios {
@@ -307,9 +285,7 @@ test "a direction mark doesn't end a flag's tags" with scenarios {
     {england}         2        1          0     1        0           0         50%
 
     """
-  scenarios.run(main.main, autostart: false, () => {
-    expect run_command("", input: "{england} load oo\n{marked} 1 hx\n") == CommandResult { stdout }
-  })
+  expect_report("{england} load oo\n{marked} 1 hx\n", stdout)
 }
 
 table DirectionMark | char: Char {
@@ -368,9 +344,7 @@ test "a direction mark in a name or a date never changes the answer" (
     ("--tray |{black_flag}|", marked_season, 2),
     ("", marked_season + mistakes, 1),
   )
-  scenarios.run(main.main, autostart: false, () => {
-    expected = run_command(with_marks(arguments, []), input: with_marks(log, []))
-    expect expected.exit_code == exit_code
-    expect run_command(with_marks(arguments, marks), input: with_marks(log, marks)) == expected
-  })
+  expected = run_hatch(with_marks(log, []), with_marks(arguments, []))
+  expect expected.exit_code == exit_code
+  expect run_hatch(with_marks(log, marks), with_marks(arguments, marks)) == expected
 }

@@ -1,18 +1,10 @@
 // A message shows the keeper the characters that a screen doesn't.
 import shlex
-import server/scenarios { CommandResult, run_command }
-import ./main
+import server/scenarios
+import ./helpers { expect_refusal, run_hatch }
 import ./typing { char_with }
 
 const two_trays = "A load oo\nH empty ..\n"
-
-// Expects the line to be refused when it follows those of the two trays.
-fn expect_refusal(line: Str, reason: Str) {
-  stderr = "hatch: line 3: {reason}\nhatch: 1 line refused, so there's no report\n"
-  scenarios.run(main.main, autostart: false, () => {
-    expect run_command("", input: "{two_trays}{line}\n") == CommandResult { exit_code: 1, stderr }
-  })
-}
 
 const invisible = "the line has an invisible character"
 const control = "the line has a control character"
@@ -31,7 +23,7 @@ test "a line that's refused for an invisible character gets its number" with sce
     ("A 1 \u{200b}qd", "200B"),
     ("A turn left\u{200b} \u{1b}", "200B"),
   )
-  expect_refusal(line, "{invisible}, U+{number}")
+  expect_refusal("{two_trays}{line}\n", 3, "{invisible}, U+{number}")
 }
 
 test "a line that's refused for a control character gets its number" with scenarios {
@@ -46,7 +38,7 @@ test "a line that's refused for a control character gets its number" with scenar
     ("\u{1b} #B load o", "001B"),
     ("#B load o\u{200b}\u{c}", "000C"),
   )
-  expect_refusal(line, "{control}, U+{number}")
+  expect_refusal("{two_trays}{line}\n", 3, "{control}, U+{number}")
 }
 
 test "an invisible character isn't blamed for a mistake that can be seen" with scenarios {
@@ -62,7 +54,7 @@ test "an invisible character isn't blamed for a mistake that can be seen" with s
     ),
     ("A to B\u{200b}", "tray B hasn't been loaded or set up"),
   )
-  expect_refusal(line, reason)
+  expect_refusal("{two_trays}{line}\n", 3, reason)
 }
 
 // Each line has an empty word, where an invisible character would stand alone.
@@ -126,14 +118,12 @@ test "a line that looks right is accepted, or gets the number of its first fault
 
   if faults.first() is some(char) {
     kind = if is_a_control(char) { control } else { invisible }
-    return expect_refusal(line, "{kind}, U+{Int(char).hex(4).upper_ascii()}")
+    return expect_refusal("{two_trays}{line}\n", 3, "{kind}, U+{Int(char).hex(4).upper_ascii()}")
   }
 
-  scenarios.run(main.main, autostart: false, () => {
-    expected = run_command("", input: two_trays + good_line)
-    expect expected.exit_code == 0
-    expect run_command("", input: two_trays + line) == expected
-  })
+  expected = run_hatch(two_trays + good_line)
+  expect expected.exit_code == 0
+  expect run_hatch(two_trays + line) == expected
 }
 
 // A terminal acts on a sequence of characters, so these pieces can make whole ones.
@@ -163,11 +153,9 @@ test "no message sends a control character to the terminal" (pieces: List<Pasted
     ("", "B load {pasted}q\nB empty {pasted}q"),
     ("", "{two_trays}A 1 mm to H 1 {pasted}q"),
   )
-  scenarios.run(main.main, autostart: false, () => {
-    ran = run_command(arguments, input: log)
-    expect ran.exit_code != 0 and ran.stdout == "" and ran.stderr != ""
-    for message in ran.stderr.trim_suffix("\n").split('\n') {
-      expect message.starts_with("hatch: ") and not message.chars.any(char => is_a_control(char))
-    }
-  })
+  ran = run_hatch(log, arguments)
+  expect ran.exit_code != 0 and ran.stdout == "" and ran.stderr != ""
+  for message in ran.stderr.trim_suffix("\n").split('\n') {
+    expect message.starts_with("hatch: ") and not message.chars.any(char => is_a_control(char))
+  }
 }

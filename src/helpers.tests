@@ -1,0 +1,29 @@
+// Helpers that run the real main on a simulated machine.
+import server/scenarios { CommandResult, run_command }
+import ./main
+
+pub fn with_machine(files: [(Str, [u8])], scene: fn()) {
+  scenarios.run(main.main, autostart: false, files: files, scene)
+}
+
+// Runs the command on a new machine, with the log as its standard input.
+pub fn run_hatch(log: [u8], arguments: Str = "", files: [(Str, [u8])] = []) -> CommandResult {
+  var ran = CommandResult {}
+  with_machine(files, () => { ran = run_command(arguments, input: log) })
+  ran
+}
+
+pub fn expect_report(log: Str, stdout: Str, arguments: Str = "") {
+  expect run_hatch(log, arguments) == CommandResult { stdout }
+}
+
+// Expects this line, and no other, to be refused.
+pub fn expect_refusal(log: Str, line: Int, reason: Str, arguments: Str = "") {
+  stderr = "hatch: line {line}: {reason}\nhatch: 1 line refused, so there's no report\n"
+  expect run_hatch(log, arguments) == CommandResult { exit_code: 1, stderr }
+}
+
+// The report's lines, with single spaces between their words.
+pub fn single_spaced(report: Str) -> List<Text> {
+  report.lines().map(line => line.words().list().join(" "))
+}
