@@ -23,6 +23,11 @@ pub fn expect_refusal(log: Str, line: Int, reason: Str, arguments: Str = "") {
   expect run_hatch(log, arguments) == CommandResult { exit_code: 1, stderr }
 }
 
+// Expects a name after `--tray` to be refused.
+pub fn expect_bad_name(log: Str, reason: Str, arguments: Str) {
+  expect run_hatch(log, arguments) == CommandResult { exit_code: 2, stderr: "hatch: {reason}\n" }
+}
+
 // The report's lines, with single spaces between their words.
 pub fn single_spaced(report: Str) -> List<Text> {
   report.lines().map(line => line.words().list().join(" "))

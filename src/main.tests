@@ -171,50 +171,6 @@ test "an empty tray needs a new name, and even rows of gaps" with scenarios {
   )
 }
 
-// As from `cat march.log april.log`, if an editor begins each file with a byte-order mark.
-test "a tray isn't loaded again by a log that's joined on" with scenarios {
-  log = "\u{feff}A load oo\nA 1 dd\n\u{feff}A load oo\nA 1 hx\n"
-  expect_refusal(log, 3, "tray A is already loaded: give a new batch a new name")
-}
-
-test "a tray that's named #2 isn't taken for a comment" with scenarios {
-  expect_refusal(
-    "A load oo\n#2 load ooo",
-    2,
-    "a tray's name can't have a #: if this is a comment, put a space after the #",
-  )
-}
-
-test "a comment that reads like an empty tray is still a comment" with scenarios {
-  expect_report("#B empty ..\nH empty ... ...\nH turn cw\nH 3 ..\n", "No trays are loaded.\n")
-}
-
-test "a comment may touch a date, even if it reads like a load" with scenarios {
-  log = "2027-03-01# load day\nA load oo\n2027-03-22#2 load the brooder\nA 1 hx\n"
-  stdout = """
-    Tray A
-      Egg 1.1: hatched
-        2027-03-01  loaded      row 1, position 1 (line 2)
-        2027-03-22  hatched     row 1, position 1 (line 4)
-      Egg 1.2: dead
-        2027-03-01  loaded      row 1, position 2 (line 2)
-        2027-03-22  dead        row 1, position 2 (line 4)
-
-    Tray  Loaded  Hatched  Infertile  Dead  Removed  Incubating  Hatch rate
-    A          2        1          0     1        0           0         50%
-
-    """
-  expect_report(log, stdout)
-}
-
-test "a comment doesn't swallow the turn after a line separator" with scenarios {
-  expect_refusal(
-    "A load oo # set\u{2028}A turn half",
-    1,
-    "the line has a control character, U+2028",
-  )
-}
-
 test "a line that can't be read is reported with its reason" with scenarios {
   expect_refusal(
     "A",

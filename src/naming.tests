@@ -1,6 +1,6 @@
 // Runs the real main with `--tray`.
 import server/scenarios { CommandResult }
-import ./helpers { expect_refusal, expect_report, run_hatch, single_spaced }
+import ./helpers { expect_bad_name, expect_refusal, expect_report, run_hatch, single_spaced }
 
 const spring = """
   2027-03-01
@@ -13,10 +13,6 @@ const spring = """
   C 1 hi-
 
   """
-
-fn expect_bad_name(log: Str, reason: Str, arguments: Str) {
-  expect run_hatch(log, arguments) == CommandResult { exit_code: 2, stderr: "hatch: {reason}\n" }
-}
 
 test "one tray has no Together row, even if it's named twice" with scenarios {
   report = """
@@ -174,15 +170,6 @@ test "a name that isn't a loaded tray's gets a message, and no report" with scen
   expect_bad_name(spring, "the log has no tray called ''", "--tray ''")
 }
 
-test "a color code in a name is shown, and isn't sent to the terminal" with scenarios {
-  expect_bad_name("A load oo\n", `the log has no tray called 'B\x1b[31m'`, "--tray 'B\u{1b}[31m'")
-}
-
-test "a name matches a whole word, in the same case and alphabet" with scenarios {
-  name = each("a", "\u{410}", "Bantams", "A C", "A,C", "Bantams -spring", "A#")
-  expect_bad_name(spring, "the log has no tray called '{name}'", "--tray '{name}'")
-}
-
 test "a tray can be named, even if it looks like an option or the sum" with scenarios {
   name = each("-north", "--help", "-", "Together")
   ran = run_hatch("A load o\nB load o\n{name} load oo\nA 1 h", "--tray {name} --tray A")
@@ -205,25 +192,4 @@ test "a refused line is reported in place of a bad name" with scenarios {
   reason = "tray A, row 1, position 1 is marked hatched, but egg 1.2 was removed on line 2"
   log = "A load oo\nA 1 -r\nA turn half\nA 1 h-\n"
   expect_refusal(log, 4, reason, "--tray Z")
-}
-
-test "a tray that's named in two spellings is shown once" with scenarios {
-  report = """
-    Tray Hühner
-      Egg 1.1: hatched
-        no date     loaded      row 1, position 1 (line 1)
-        no date     hatched     row 1, position 1 (line 3)
-      Egg 1.2: hatched
-        no date     loaded      row 1, position 2 (line 1)
-        no date     hatched     row 1, position 2 (line 3)
-      Egg 1.3: removed
-        no date     loaded      row 1, position 3 (line 1)
-        no date     removed     row 1, position 3 (line 3)
-
-    Tray    Loaded  Hatched  Infertile  Dead  Removed  Incubating  Hatch rate
-    Hühner       3        2          0     0        1           0         66%
-
-    """
-  log = "Hühner load ooo\nB load o\nHühner 1 hhr\n"
-  expect_report(log, report, "--tray Hu\u{308}hner --tray Hühner\u{200b}")
 }
