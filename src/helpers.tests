@@ -1,6 +1,23 @@
-// Helpers that run the real main on a simulated machine.
+// Helpers that run the real main on a simulated machine, and a log for tests that need any one.
 import server/scenarios { CommandResult, run_command }
 import ./main
+
+pub const short_log = "A load o.o\n2027-03-08\nA turn half\nA 1 i.d\nA 1 r.-\n"
+
+pub const short_report = """
+  Tray A
+    Egg 1.1: incubating
+      no date     loaded      row 1, position 1 (line 1)
+      2027-03-08  developing  row 1, position 3 (line 4)
+    Egg 1.3: infertile
+      no date     loaded      row 1, position 3 (line 1)
+      2027-03-08  infertile   row 1, position 1 (line 4)
+      2027-03-08  removed     row 1, position 1 (line 5)
+
+  Tray  Loaded  Hatched  Infertile  Dead  Removed  Incubating  Hatch rate
+  A          2        0          1     0        0           1          0%
+
+  """
 
 pub fn with_machine(files: [(Str, [u8])], scene: fn()) {
   scenarios.run(main.main, autostart: false, files: files, scene)

@@ -1,4 +1,4 @@
-// Runs logs with moves through the real main.
+// Tests the histories that moves leave, and the moves that are refused.
 import server/scenarios
 import ./helpers { expect_refusal, expect_report }
 

@@ -1,4 +1,4 @@
-// Runs the real main with `--tray`.
+// Tests the report on trays that are named with `--tray`.
 import server/scenarios { CommandResult }
 import ./helpers { expect_bad_name, expect_refusal, expect_report, run_hatch, single_spaced }
 
