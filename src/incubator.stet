@@ -45,6 +45,11 @@ pub type Incubator {
     }
   }
 
+// The egg that's now seen at this place of the named tray, even if it has been removed.
+spec fn Incubator.id_at(self, name: Str, place: Place) -> Size? {
+  (try @trays.get(name)).id_at(place)
+}
+
 // Whatever the log has done, an egg that wasn't removed is seen in exactly one place.
 pub proof fn no_egg_is_lost_or_copied(incubator: Incubator, id: Size) {
   require incubator.eggs.get(id) is some(each) and each.is_in_tray()

@@ -19,10 +19,6 @@ spec fn move_event(from: Spot, to: Spot, stamp: Stamp) -> Event {
   Event { change: :moved(Box.of(to)), stamp, seen_at: from }
 }
 
-spec fn Incubator.id_at(self, name: Str, place: Place) -> Size? {
-  (try @trays.get(name)).id_at(place)
-}
-
 spec fn Incubator.can_move(self, from: Half, to: Half) -> Bool {
   left_half = if from.tray == to.tray and from.row == to.row { from.codes } else { [] }
   @trays.get(from.tray) is some(source)

@@ -1,0 +1,136 @@
+// One tray's share of a move, which moves.stet puts together.
+part of tray
+
+// This is `can_write`, once the eggs that `left_half` lifts or removes are out of the row.
+pub spec fn Tray.can_receive(
+  self,
+  eggs: [Egg],
+  row: Int,
+  codes: [Code],
+  left_half: [Code],
+) -> Bool {
+  @fits(row, codes) and every index in 0..codes.size {
+    is_gone = left_half.get(index) is some(:lifted | :entry(:removed))
+    place = Place { row, position: index + 1 }
+    is_possible(codes[index], if is_gone { none } else { @egg_at(eggs, place) })
+  }
+}
+
+// Checks a move's right half. `left_half` is empty unless it's about the same row, and has been
+// checked but hasn't taken effect.
+pub fn Tray.check_receiving_row(
+  self,
+  eggs: [Egg],
+  row: Int,
+  codes: [Code],
+  left_half: [Code],
+  line: Int,
+) {
+  claim succeeds == @can_receive(eggs, row, codes, left_half)
+
+  @check_fit(row, codes)
+  for index, code in codes {
+    place = Place { row, position: index + 1 }
+    left = left_half.get(index)
+    if left is not some(:lifted | :entry(:removed)) {
+      @check(eggs, place, code)
+    } else if code is not :empty | :put_down {
+      id = @id_at(place) else panic("the left half found an egg there")
+      fail Refusal.conflict(
+        place,
+        code,
+        if left is some(:lifted) {
+          :moved_away(eggs[id].loaded_at(), line)
+        } else {
+          :ruled_out(eggs[id].loaded_at(), Mark { action: :removed, line })
+        },
+      )
+    }
+  }
+}
+
+// Says whether an egg is really there, and hasn't been removed.
+pub spec fn Tray.is_occupied(self, eggs: [Egg], place: Place) -> Bool {
+  @egg_at(eggs, place) is some(egg) and egg.is_in_tray()
+}
+
+pub spec fn are_distinct<T: Exact + Equal>(items: [T]) -> Bool {
+  every later in 0..items.size {
+    every earlier in 0..later { items[earlier] != items[later] }
+  }
+}
+
+pub fn Tray.occupied_places(self, eggs: [Egg]) -> List<Place> {
+  claim are_distinct(result)
+  claim every place: Place { result.has(place) == @is_occupied(eggs, place) }
+
+  var places = List<Place>()
+  for row in 0..@view.shape().rows {
+    for index in 0..@view.shape().positions {
+      invariant every seen: Place {
+        places.has(seen)
+          == (@is_occupied(eggs, seen)
+            and (seen.row <= row or (seen.row == row + 1 and seen.position <= index)))
+      }
+
+      place = Place { row: row + 1, position: index + 1 }
+      if @id_at(place) is some(id) and eggs[id].is_in_tray() { places.push(place) }
+    }
+  }
+
+  places
+}
+
+// Takes the eggs out of these places, and returns them in the same order.
+pub fn Tray.lift(edit self, places: [Place], line: Int) -> List<Size> {
+  proved require are_distinct(places)
+  proved require every place in places { @id_at(place) is not none }
+  claim @has_lifted(old self, places, result)
+
+  var ids = List<Size>()
+  for index, place in places {
+    invariant @has_lifted(old self, places[..index], ids)
+
+    home = @view.home(place)
+    id = @slots.swap_remove(home) else panic("a place that's lifted from has an egg")
+    @departures[home] = Departure { id, line }
+    ids.push(id)
+  }
+
+  ids
+}
+
+pub spec fn Tray.has_lifted(self, before: Tray, places: [Place], ids: [Size]) -> Bool {
+  ids.size == places.size
+    and are_distinct(ids)
+    and every index, id in ids { before.id_at(places[index]) == id }
+    and every place: Place {
+      @id_at(place) == if places.has(place) { none } else { before.id_at(place) }
+    }
+    and every id: Size { @has(id) == (before.has(id) and not ids.has(id)) }
+}
+
+// A removed egg that was last in one of these places is forgotten by the tray.
+pub fn Tray.put_down(edit self, places: [Place], ids: [Size]) {
+  proved require places.size == ids.size and are_distinct(places) and are_distinct(ids)
+  proved require every place in places { @view.shape().has(place) }
+  proved require every id in ids { not @has(id) }
+  claim @has_put_down(old self, places, ids)
+
+  for index, place in places {
+    invariant @has_put_down(old self, places[..index], ids[..index])
+
+    @slots[@view.home(place)] = ids[index]
+  }
+}
+
+pub spec fn Tray.has_put_down(self, before: Tray, places: [Place], ids: [Size]) -> Bool {
+  ids.size == places.size
+    and every index, place in places { @id_at(place) == ids[index] }
+    and every place: Place { places.has(place) or @id_at(place) == before.id_at(place) }
+    and every id: Size {
+      @has(id)
+        == (ids.has(id)
+          or (before.has(id) and not any place in places { before.id_at(place) == id }))
+    }
+}
