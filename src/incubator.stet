@@ -4,7 +4,7 @@ part moves
 import time
 import ./egg { Egg, Event, Stamp, gained, keeps_histories }
 import ./notation { Entry, Half }
-import ./tray { Code, Tray, are_distinct, can_load, can_set_up, every_egg_is_in_view }
+import ./tray { Code, Tray, can_load, can_set_up, every_egg_is_in_view }
 import ./view { Place, Shape, Spot }
 
 pub type Rejection =

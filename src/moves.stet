@@ -147,7 +147,7 @@ fn places_with(half: Half, wanted: Code) -> List<Place> {
 
 spec fn lists_places(places: [Place], row: Int, codes: [Code], wanted: Code) -> Bool {
   places.size == codes.count_of(wanted)
-    and are_distinct(places)
+    and places.all_distinct(place => place)
     and every place in places { place.row == row and codes.get(place.position - 1) == wanted }
     and every index, code in codes {
       code != wanted
@@ -235,7 +235,9 @@ fn Incubator.carry(
   stamp: Stamp,
 ) {
   proved require @trays.has(from) and @trays.has(to)
-  proved require sources.size == targets.size and are_distinct(sources) and are_distinct(targets)
+  proved require sources.size == targets.size
+    and sources.all_distinct(place => place)
+    and targets.all_distinct(place => place)
   proved require every place in sources { @trays[from].is_occupied(@eggs, place) }
   proved require every place in targets {
     @trays[to].view.shape().has(place)
@@ -315,7 +317,7 @@ fn record_moves(
   targets: [Place],
   stamp: Stamp,
 ) {
-  proved require ids.size == sources.size == targets.size and are_distinct(ids)
+  proved require ids.size == sources.size == targets.size and ids.all_distinct(id => id)
   proved require every id in ids { id < eggs.size and eggs[id].is_in_tray() }
   claim eggs.size == (old eggs).size
   claim every index, id in ids {

@@ -54,14 +54,8 @@ pub spec fn Tray.is_occupied(self, eggs: [Egg], place: Place) -> Bool {
   @egg_at(eggs, place) is some(egg) and egg.is_in_tray()
 }
 
-pub spec fn are_distinct<T: Exact + Equal>(items: [T]) -> Bool {
-  every later in 0..items.size {
-    every earlier in 0..later { items[earlier] != items[later] }
-  }
-}
-
 pub fn Tray.occupied_places(self, eggs: [Egg]) -> List<Place> {
-  claim are_distinct(result)
+  claim result.all_distinct(place => place)
   claim every place: Place { result.has(place) == @is_occupied(eggs, place) }
 
   var places = List<Place>()
@@ -83,7 +77,7 @@ pub fn Tray.occupied_places(self, eggs: [Egg]) -> List<Place> {
 
 // Takes the eggs out of these places, and returns them in the same order.
 pub fn Tray.lift(edit self, places: [Place], line: Int) -> List<Size> {
-  proved require are_distinct(places)
+  proved require places.all_distinct(place => place)
   proved require every place in places { @id_at(place) is not none }
   claim @has_lifted(old self, places, result)
 
@@ -102,7 +96,7 @@ pub fn Tray.lift(edit self, places: [Place], line: Int) -> List<Size> {
 
 pub spec fn Tray.has_lifted(self, before: Tray, places: [Place], ids: [Size]) -> Bool {
   ids.size == places.size
-    and are_distinct(ids)
+    and ids.all_distinct(id => id)
     and every index, id in ids { before.id_at(places[index]) == id }
     and every place: Place {
       @id_at(place) == if places.has(place) { none } else { before.id_at(place) }
@@ -112,7 +106,9 @@ pub spec fn Tray.has_lifted(self, before: Tray, places: [Place], ids: [Size]) ->
 
 // A removed egg that was last in one of these places is forgotten by the tray.
 pub fn Tray.put_down(edit self, places: [Place], ids: [Size]) {
-  proved require places.size == ids.size and are_distinct(places) and are_distinct(ids)
+  proved require places.size == ids.size
+    and places.all_distinct(place => place)
+    and ids.all_distinct(id => id)
   proved require every place in places { @view.shape().has(place) }
   proved require every id in ids { not @has(id) }
   claim @has_put_down(old self, places, ids)
