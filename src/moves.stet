@@ -20,11 +20,14 @@ spec fn move_event(from: Spot, to: Spot, stamp: Stamp) -> Event {
 }
 
 spec fn Incubator.can_move(self, from: Half, to: Half) -> Bool {
-  left_half = if from.tray == to.tray and from.row == to.row { from.codes } else { [] }
   @trays.get(from.tray) is some(source)
     and source.can_write(@eggs, from.row, from.codes)
     and @trays.get(to.tray) is some(target)
-    and target.can_receive(@eggs, to.row, to.codes, left_half)
+    and (if from.tray == to.tray and from.row == to.row {
+      target.can_refill(@eggs, to.row, to.codes, from.codes)
+    } else {
+      target.can_write(@eggs, to.row, to.codes)
+    })
     and 0 < from.codes.count_of(:lifted) == to.codes.count_of(:put_down)
 }
 
@@ -80,9 +83,13 @@ fn Incubator.move(edit self, from: Half, to: Half, stamp: Stamp) {
   source.check_row(@eggs, from.row, from.codes) catch e { fail Rejection.in_tray(from.tray, e) }
 
   target = @trays.get(to.tray) else fail Rejection.not_loaded(to.tray)
-  is_same_row = from.tray == to.tray and from.row == to.row
-  left_half: [Code] = if is_same_row { from.codes } else { [] }
-  target.check_receiving_row(@eggs, to.row, to.codes, left_half, stamp.line) catch e {
+  {
+    if from.tray == to.tray and from.row == to.row {
+      target.check_refill(@eggs, to.row, to.codes, from.codes, stamp.line)
+    } else {
+      target.check_row(@eggs, to.row, to.codes)
+    }
+  } catch e {
     fail Rejection.in_tray(to.tray, e)
   }
 

@@ -2,13 +2,7 @@
 part of tray
 
 // This is `can_write`, once the eggs that `left_half` lifts or removes are out of the row.
-pub spec fn Tray.can_receive(
-  self,
-  eggs: [Egg],
-  row: Int,
-  codes: [Code],
-  left_half: [Code],
-) -> Bool {
+pub spec fn Tray.can_refill(self, eggs: [Egg], row: Int, codes: [Code], left_half: [Code]) -> Bool {
   @fits(row, codes) and every index in 0..codes.size {
     is_gone = left_half.get(index) is some(:lifted | :entry(:removed))
     place = Place { row, position: index + 1 }
@@ -16,36 +10,25 @@ pub spec fn Tray.can_receive(
   }
 }
 
-// Checks a move's right half. `left_half` is empty unless it's about the same row, and has been
-// checked but hasn't taken effect.
-pub fn Tray.check_receiving_row(
-  self,
-  eggs: [Egg],
-  row: Int,
-  codes: [Code],
-  left_half: [Code],
-  line: Int,
-) {
-  claim succeeds == @can_receive(eggs, row, codes, left_half)
+// Checks the right half of a move within one row. Its left half hasn't taken effect yet.
+pub fn Tray.check_refill(self, eggs: [Egg], row: Int, codes: [Code], left_half: [Code], line: Int) {
+  proved require @fits(row, left_half)
+  claim succeeds == @can_refill(eggs, row, codes, left_half)
 
   @check_fit(row, codes)
   for index, code in codes {
     place = Place { row, position: index + 1 }
-    left = left_half.get(index)
-    if left is not some(:lifted | :entry(:removed)) {
-      @check(eggs, place, code)
-    } else if code is not :empty | :put_down {
-      id = @id_at(place) else panic("the left half found an egg there")
-      fail Refusal.conflict(
-        place,
-        code,
-        if left is some(:lifted) {
-          :moved_away(eggs[id].loaded_at(), line)
-        } else {
-          :ruled_out(eggs[id].loaded_at(), Mark { action: :removed, line })
-        },
-      )
-    }
+    @check_against(eggs, place, code, @found_at(eggs, place).after(left_half[index], line))
+  }
+}
+
+// What a position will have once a left half's code has taken effect. Only lifting or removing its
+// egg matters to a right half.
+fn Found.after(self, code: Code, line: Int) -> Found {
+  match (self, code) {
+    (:egg(id, _), :lifted) => :lifted(Departure { id, line })
+    (:egg(id, _), :entry(:removed)) => :egg(id, Mark { action: :removed, line })
+    else => self
   }
 }
 

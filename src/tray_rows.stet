@@ -10,29 +10,45 @@ spec fn is_possible(code: Code, found: Egg?) -> Bool {
   }
 }
 
-fn Tray.conflict(self, eggs: [Egg], place: Place, code: Code) -> Conflict? {
-  claim (result is none) == is_possible(code, @egg_at(eggs, place))
+// What a position has when a code is checked against it. Only a move's right half finds an egg
+// `lifted`, where its own left half hasn't taken effect yet.
+type Found = nothing | egg(id: Size, latest: Mark) | lifted(Departure)
 
-  id = @id_at(place) else {
-    if code is :empty | :put_down { return none }
-    departure = @departures.get(@view.home(place)) else return :never_loaded
-    return :moved_away(eggs[departure.id].loaded_at(), departure.line)
+fn Tray.found_at(self, eggs: [Egg], place: Place) -> Found {
+  id = @id_at(place) else return :nothing
+  :egg(id, eggs[id].latest)
+}
+
+fn Found.allows(self, code: Code) -> Bool {
+  :egg(_, latest) = self else return code is :empty | :put_down
+  match code {
+    :empty | :put_down => latest.action is :removed
+    :unchecked | :lifted => latest.action is not :removed
+    :entry(action) => may_follow(latest.action, action)
+  }
+}
+
+// Explains a code that `found` doesn't allow.
+fn Tray.conflict(self, eggs: [Egg], place: Place, found: Found) -> Conflict {
+  departure = match found {
+    :egg(id, latest) => return :ruled_out(eggs[id].loaded_at(), latest)
+    :lifted(just_now) => just_now
+    :nothing => @departures.get(@view.home(place)) else return :never_loaded
   }
 
-  egg = eggs[id]
-  fits = match code {
-    :empty | :put_down => not egg.is_in_tray()
-    :unchecked | :lifted => egg.is_in_tray()
-    :entry(action) => may_follow(egg.latest.action, action)
-  }
+  :moved_away(eggs[departure.id].loaded_at(), departure.line)
+}
 
-  if fits { none } else { :ruled_out(egg.loaded_at(), egg.latest) }
+fn Tray.check_against(self, eggs: [Egg], place: Place, code: Code, found: Found) {
+  if not found.allows(code) {
+    fail Refusal.conflict(place, code, @conflict(eggs, place, found))
+  }
 }
 
 pub fn Tray.check(self, eggs: [Egg], place: Place, code: Code) {
   claim succeeds == is_possible(code, @egg_at(eggs, place))
 
-  if @conflict(eggs, place, code) is some(conflict) { fail Refusal.conflict(place, code, conflict) }
+  @check_against(eggs, place, code, @found_at(eggs, place))
 }
 
 // Says whether the row fits the tray as it faces now.
