@@ -1,5 +1,5 @@
 // All the trays and eggs, as the log's entries leave them.
-part moves
+part moves, move_proofs
 
 import time
 import ./egg { Egg, Event, Stamp, gained, keeps_histories }

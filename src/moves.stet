@@ -79,13 +79,28 @@ fn Incubator.move(edit self, from: Half, to: Half, stamp: Stamp) {
   claim if succeeds { @is_after_move(old self, from, to, stamp) }
   claim @only_moved(old self, from.tray, to.tray, stamp)
 
+  (sources, targets) = @check_move(from, to, stamp.line)
+  @trays[from.tray].record_row(edit @eggs, from.row, from.codes, stamp)
+
+  spec marked = self
+  @carry(from.tray, sources, to.tray, targets, stamp)
+  proof no_egg_is_both_marked_and_carried(old self, marked, self, from, sources, to, targets, stamp)
+}
+
+// Returns the places where eggs are lifted, and those where they're put down.
+fn Incubator.check_move(self, from: Half, to: Half, line: Int) -> (List<Place>, List<Place>) {
+  claim succeeds == @can_move(from, to)
+  claim if succeeds {
+    lists_places(result.0, from, :lifted) and lists_places(result.1, to, :put_down)
+  }
+
   source = @trays.get(from.tray) else fail Rejection.not_loaded(from.tray)
   source.check_row(@eggs, from.row, from.codes) catch e { fail Rejection.in_tray(from.tray, e) }
 
   target = @trays.get(to.tray) else fail Rejection.not_loaded(to.tray)
   {
     if from.tray == to.tray and from.row == to.row {
-      target.check_refill(@eggs, to.row, to.codes, from.codes, stamp.line)
+      target.check_refill(@eggs, to.row, to.codes, from.codes, line)
     } else {
       target.check_row(@eggs, to.row, to.codes)
     }
@@ -99,50 +114,12 @@ fn Incubator.move(edit self, from: Half, to: Half, stamp: Stamp) {
     fail Rejection.unmatched_move(sources.size, targets.size)
   }
 
-  source.record_row(edit @eggs, from.row, from.codes, stamp)
-
-  // No egg is both marked and lifted, so each gets at most one entry.
-  spec marked = self
-  prove every place in sources {
-    source.id_at(place) is some(id)
-      and not source.marks(id, from.row, from.codes)
-      and @eggs.get(id) == (old @eggs).get(id)
-  }
-
-  prove every place: Place {
-    sources.has(place) == has_code(from, from.tray, place, :lifted)
-  }
-
-  prove every place: Place {
-    targets.has(place) == has_code(to, to.tray, place, :put_down)
-  }
-
-  prove keeps_histories(old @eggs, @eggs, stamp)
-
-  @carry(from.tray, sources, to.tray, targets, stamp)
-  prove every id in 0..@eggs.size {
-    if marked.trays[from.tray].marks(id, from.row, from.codes) {
-      @eggs[id] == marked.eggs[id]
-    } else {
-      marked.eggs[id] == (old @eggs)[id]
-    }
-  }
-
-  prove keeps_histories(old @eggs, @eggs, stamp)
-  prove marked.trays[from.tray].has_entries(old @eggs, @eggs, from.row, from.codes, stamp)
-  prove every index in 0..sources.size {
-    @has_carried(
-      old self,
-      marked.trays[from.tray].spot(sources[index]),
-      marked.trays[to.tray].spot(targets[index]),
-      stamp,
-    )
-  }
+  (sources, targets)
 }
 
 // Returns the places that have this code, from left to right.
 fn places_with(half: Half, wanted: Code) -> List<Place> {
-  claim lists_places(result, half.row, half.codes, wanted)
+  claim lists_places(result, half, wanted)
 
   var places = List<Place>()
   for index, code in half.codes {
@@ -152,13 +129,16 @@ fn places_with(half: Half, wanted: Code) -> List<Place> {
   places
 }
 
-spec fn lists_places(places: [Place], row: Int, codes: [Code], wanted: Code) -> Bool {
-  places.size == codes.count_of(wanted)
+spec fn lists_places(places: [Place], half: Half, wanted: Code) -> Bool {
+  places.size == half.codes.count_of(wanted)
     and places.all_distinct(place => place)
-    and every place in places { place.row == row and codes.get(place.position - 1) == wanted }
-    and every index, code in codes {
+    and every place: Place {
+      places.has(place) == has_code(half, half.tray, place, wanted)
+    }
+    and every index, code in half.codes {
       code != wanted
-        or places.get(codes[..index].count_of(wanted)) == Place { row, position: index + 1 }
+        or places.get(half.codes[..index].count_of(wanted))
+          == Place { row: half.row, position: index + 1 }
     }
 }
 
@@ -207,6 +187,8 @@ fn Incubator.move_all(edit self, from: Str, to: Str, stamp: Stamp) {
   if from == to { fail Rejection.same_tray(from) }
   places = source.occupied_places(@eggs)
   if places.is_empty() { fail Rejection.nothing_to_move(from) }
+
+  // This shows that the tray holds an egg, as `can_move_all` requires.
   prove places.has(places[0]) and source.is_occupied(@eggs, places[0])
   if source.view.shape() != target.view.shape() {
     fail Rejection.different_shapes(from, source.view.shape(), to, target.view.shape())
@@ -232,6 +214,47 @@ spec fn Incubator.only_moved(self, before: Incubator, from: Str, to: Str, stamp:
     and keeps_histories(before.eggs, @eggs, stamp)
 }
 
+// Says whether the egg at each source has gone to the target with the same index, and no other egg
+// or position has changed.
+spec fn Incubator.is_after_carry(
+  self,
+  before: Incubator,
+  from: Str,
+  sources: [Place],
+  to: Str,
+  targets: [Place],
+  stamp: Stamp,
+) -> Bool {
+  before.trays.get(from) is some(source)
+    and before.trays.get(to) is some(target)
+    and sources.size == targets.size
+    and every index in 0..sources.size {
+      @has_carried(before, source.spot(sources[index]), target.spot(targets[index]), stamp)
+    }
+    and every name: Text, place: Place {
+      (name == to and targets.has(place))
+        or @id_at(name, place)
+          == if name == from and sources.has(place) { none } else { before.id_at(name, place) }
+    }
+    and every id, was in before.eggs {
+      @eggs.get(id) == was or any place in sources { before.id_at(from, place) == id }
+    }
+}
+
+// Says whether each source has an egg, and each target will have room once those are lifted.
+spec fn Incubator.can_carry(self, from: Str, sources: [Place], to: Str, targets: [Place]) -> Bool {
+  @trays.get(from) is some(source)
+    and @trays.get(to) is some(target)
+    and sources.size == targets.size
+    and sources.all_distinct(place => place)
+    and targets.all_distinct(place => place)
+    and every place in sources { source.is_occupied(@eggs, place) }
+    and every place in targets {
+      target.view.shape().has(place)
+        and (not target.is_occupied(@eggs, place) or (from == to and sources.has(place)))
+    }
+}
+
 // Every egg is lifted before any is put down, so the sources and the targets may overlap.
 fn Incubator.carry(
   edit self,
@@ -241,78 +264,21 @@ fn Incubator.carry(
   targets: [Place],
   stamp: Stamp,
 ) {
-  proved require @trays.has(from) and @trays.has(to)
-  proved require sources.size == targets.size
-    and sources.all_distinct(place => place)
-    and targets.all_distinct(place => place)
-  proved require every place in sources { @trays[from].is_occupied(@eggs, place) }
-  proved require every place in targets {
-    @trays[to].view.shape().has(place)
-      and (not @trays[to].is_occupied(@eggs, place) or (from == to and sources.has(place)))
-  }
-
+  proved require @can_carry(from, sources, to, targets)
+  claim @is_after_carry(old self, from, sources, to, targets, stamp)
   claim @only_moved(old self, from, to, stamp)
-  claim every index in 0..sources.size {
-    source = (old @trays)[from].spot(sources[index])
-    @has_carried(old self, source, (old @trays)[to].spot(targets[index]), stamp)
-  }
-
-  claim every name: Text, place: Place {
-    (name == to and targets.has(place))
-      or @id_at(name, place)
-        == if name == from and sources.has(place) { none } else { (old self).id_at(name, place) }
-  }
-
-  claim every id, was in old @eggs {
-    @eggs.get(id) == was or any place in sources { (old self).id_at(from, place) == id }
-  }
 
   ids = @trays[from].lift(sources, stamp.line)
-
-  // The lifted eggs are now in no tray, and all the others are where they were.
-  prove every id in ids {
-    (old @trays)[from].has(id)
-      and id < @eggs.size
-      and @eggs[id].is_in_tray()
-      and @eggs[id].last_tray() == from
-  }
-
-  prove every name, each in @trays {
-    every id: Size {
-      each.has(id) == ((old @trays)[name].has(id) and not ids.has(id))
-    }
-  }
-
-  // A target can only refer to an egg that was removed, so none is displaced.
   spec lifted = @trays
-  prove every place in targets {
-    lifted[to].id_at(place) is not some(id) or (id < @eggs.size and not @eggs[id].is_in_tray())
-  }
+  proof lifted_eggs_are_in_no_tray(old self, lifted, from, sources, to, targets, ids)
 
   @trays[to].put_down(targets, ids)
-  prove every name, each in @trays {
-    every id: Size {
-      if each.has(id) {
-        if ids.has(id) { name == to } else { (old @trays)[name].has(id) }
-      }
-    }
-  }
+  proof putting_down_displaces_no_egg(old self, lifted, @trays, to, targets, ids)
 
-  prove every _, each in @trays {
-    every id: Size { not each.has(id) or id < @eggs.size }
-  }
-
-  prove every _, each in @trays { each.refers_to(@eggs) }
-  prove every name, each in old @trays {
-    every id in 0..@eggs.size {
-      if each.has(id) and @eggs[id].is_in_tray() and not ids.has(id) { @trays[name].has(id) }
-    }
-  }
-
-  record_moves(edit @eggs, ids, @trays[from], sources, @trays[to], targets, stamp)
-  prove every id in ids { @eggs[id].last_tray() == to and @trays[to].has(id) }
-  prove every id in 0..@eggs.size { @eggs[id].loaded_at() == (old @eggs)[id].loaded_at() }
-  prove keeps_histories(old @eggs, @eggs, stamp)
+  source = @trays[from]
+  target = @trays[to]
+  record_moves(edit @eggs, ids, source, sources, target, targets, stamp)
+  proof histories_only_gain_the_move(old @eggs, @eggs, ids, source, sources, target, targets, stamp)
 }
 
 fn record_moves(
@@ -326,16 +292,7 @@ fn record_moves(
 ) {
   proved require ids.size == sources.size == targets.size and ids.all_distinct(id => id)
   proved require every id in ids { id < eggs.size and eggs[id].is_in_tray() }
-  claim eggs.size == (old eggs).size
-  claim every index, id in ids {
-    gained(
-      (old eggs)[id],
-      eggs[id],
-      move_event(from.spot(sources[index]), to.spot(targets[index]), stamp),
-    )
-  }
-
-  claim every id, was in old eggs { ids.has(id) or eggs[id] == was }
+  claim has_recorded_moves(old eggs, eggs, ids, from, sources, to, targets, stamp)
 
   for index, id in ids {
     invariant every done in 0..index {
@@ -347,4 +304,24 @@ fn record_moves(
 
     eggs[id].record_move(stamp, from.spot(sources[index]), to.spot(targets[index]))
   }
+}
+
+// Says whether each of these eggs has just its move added to its history, and no other has changed.
+spec fn has_recorded_moves(
+  before: [Egg],
+  after: [Egg],
+  ids: [Size],
+  from: Tray,
+  sources: [Place],
+  to: Tray,
+  targets: [Place],
+  stamp: Stamp,
+) -> Bool {
+  after.size == before.size
+    and ids.size == sources.size == targets.size
+    and every index, id in ids {
+      event = move_event(from.spot(sources[index]), to.spot(targets[index]), stamp)
+      gained(before.get(id), after.get(id), event)
+    }
+    and every id, was in before { ids.has(id) or after[id] == was }
 }
