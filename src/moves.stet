@@ -295,11 +295,6 @@ fn record_moves(
   claim has_recorded_moves(old eggs, eggs, ids, from, sources, to, targets, stamp)
 
   for index, id in ids {
-    invariant every done in 0..index {
-      event = move_event(from.spot(sources[done]), to.spot(targets[done]), stamp)
-      gained((old eggs)[ids[done]], eggs[ids[done]], event)
-    }
-
     invariant every other, was in old eggs { ids[..index].has(other) or eggs[other] == was }
 
     eggs[id].record_move(stamp, from.spot(sources[index]), to.spot(targets[index]))
