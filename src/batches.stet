@@ -1,20 +1,20 @@
 // Chooses the trays that a report shows.
 import ./egg { Egg }
-import ./incubator { Incubator, eggs_count_where_they_were_loaded, was_loaded_in }
+import ./incubator { Incubator, eggs_count_where_they_were_loaded }
 
 // The eggs that were loaded in a tray, wherever they are now.
 pub data Batch { tray: Str, eggs: [Egg] }
 
-pub type BadName = unknown(Text) | set_up_empty(Text)
+pub type BadName = unknown_tray(Text) | set_up_empty(Text)
 pub data BadNames { mistakes: List<BadName> }
 
 spec fn is_loaded(incubator: Incubator, name: Text) -> Bool {
-  incubator.eggs.any(egg => was_loaded_in(egg, name))
+  incubator.eggs.any(egg => egg.was_loaded_in(name))
 }
 
 // Says whether the batch has every egg whose history begins in its tray, in order, and no other.
 pub spec fn Batch.is_from(self, eggs: [Egg]) -> Bool {
-  @eggs == eggs.filter(egg => was_loaded_in(egg, @tray))
+  @eggs == eggs.filter(egg => egg.was_loaded_in(@tray))
 }
 
 // Returns the batch of each loaded tray, in the order of the log.
@@ -46,7 +46,7 @@ pub fn named(incubator: Incubator, names: Set<Text>) -> List<Batch> {
   for name in names {
     proof if incubator.trays.has(name) { eggs_count_where_they_were_loaded(incubator, name) }
     match incubator.trays.get(name) {
-      none => mistakes.push(:unknown(name))
+      none => mistakes.push(:unknown_tray(name))
       some(tray) if not tray.was_loaded() => mistakes.push(:set_up_empty(name))
       some(tray) => batches.push(Batch { tray: name, eggs: tray.batch(incubator.eggs) })
     }

@@ -73,6 +73,8 @@ pub fn Egg.new(stamp: Stamp, seen_at: Spot) -> Egg {
 // This gives the egg its name, and the tray that it's counted under.
 pub fn Egg.loaded_at(self) -> Spot { @history[0].seen_at }
 
+pub spec fn Egg.was_loaded_in(self, name: Text) -> Bool { @history[0].seen_at.tray.value == name }
+
 // The tray that the egg's history leaves it in.
 pub spec fn Egg.last_tray(self) -> Text {
   event = @history[@history.size - 1]

@@ -7,16 +7,18 @@ import ./notation { Entry, Half }
 import ./tray { Code, Tray, can_load, can_set_up, every_egg_is_in_view }
 import ./view { Place, Shape, Spot }
 
-pub type Rejection =
+// Why an entry that could be read can't be true. A line is *refused* if it's either this or
+// `Unreadable`.
+pub type Impossible =
   | earlier_date(latest: time.Date)
   | already_loaded(tray: Text)
   | already_set_up(tray: Text)
-  | not_loaded(tray: Text)
+  | unknown_tray(tray: Text)  // It was neither loaded nor set up.
   | unmatched_move(lifted: Int, put_down: Int)
   | same_tray(tray: Text)
   | nothing_to_move(tray: Text)
   | different_shapes(from: Text, from_shape: Shape, to: Text, to_shape: Shape)
-  | in_tray(tray: Text, refusal: tray.Refusal)
+  | in_tray(tray: Text, reason: tray.ImpossibleInTray)
 
 // The trays and the eggs are in the order of the log. An egg is kept after it's removed.
 pub type Incubator {
@@ -68,19 +70,15 @@ pub proof fn no_egg_is_lost_or_copied(incubator: Incubator, id: Size) {
 pub proof fn eggs_count_where_they_were_loaded(incubator: Incubator, name: Text) {
   require incubator.trays.has(name)
 
-  spec loaded_here = incubator.eggs.filter(each => was_loaded_in(each, name))
+  spec loaded_here = incubator.eggs.filter(each => each.was_loaded_in(name))
   claim incubator.trays[name].batch(incubator.eggs) == loaded_here
   claim incubator.trays[name].was_loaded() == (loaded_here.size > 0)
 
   named = incubator.trays[name]
   earlier = incubator.eggs[..named.batch_start]
   later = incubator.eggs[named.batch_end..]
-  filter_none(earlier, each => was_loaded_in(each, name))
-  filter_none(later, each => was_loaded_in(each, name))
-}
-
-pub spec fn was_loaded_in(each: Egg, name: Text) -> Bool {
-  each.history[0].seen_at.tray.value == name
+  filter_none(earlier, each => each.was_loaded_in(name))
+  filter_none(later, each => each.was_loaded_in(name))
 }
 
 pub fn Incubator.new() -> Incubator {
@@ -161,26 +159,26 @@ pub fn Incubator.apply(edit self, entry: Entry, line: Int) {
   stamp = Stamp { line, date: @today }
   match entry {
     :date(date) => {
-      if @today is some(latest) and date < latest { fail Rejection.earlier_date(latest) }
+      if @today is some(latest) and date < latest { fail Impossible.earlier_date(latest) }
       @today = date
     }
     :load(name, layout) => {
       @check_unused(name)
       @trays[name] = Tray.load(name, layout, stamp, edit @eggs) catch e {
-        fail Rejection.in_tray(name, e)
+        fail Impossible.in_tray(name, e)
       }
     }
     :set_up(name, lengths) => {
       @check_unused(name)
-      @trays[name] = Tray.set_up(name, lengths) catch e { fail Rejection.in_tray(name, e) }
+      @trays[name] = Tray.set_up(name, lengths) catch e { fail Impossible.in_tray(name, e) }
     }
     :turn(name, turn) => {
-      edit named = @trays.get(name) else fail Rejection.not_loaded(name)
+      edit named = @trays.get(name) else fail Impossible.unknown_tray(name)
       named.turn(turn)
     }
     :row(name, row, codes) => {
-      named = @trays.get(name) else fail Rejection.not_loaded(name)
-      named.write_row(edit @eggs, row, codes, stamp) catch e { fail Rejection.in_tray(name, e) }
+      named = @trays.get(name) else fail Impossible.unknown_tray(name)
+      named.write_row(edit @eggs, row, codes, stamp) catch e { fail Impossible.in_tray(name, e) }
     }
     :move(from, to) => @move(from, to, stamp)
     :move_all(from, to) => @move_all(from, to, stamp)
@@ -189,6 +187,6 @@ pub fn Incubator.apply(edit self, entry: Entry, line: Int) {
 
 fn Incubator.check_unused(self, name: Str) {
   named = @trays.get(name) else return
-  if named.was_loaded() { fail Rejection.already_loaded(name) }
-  fail Rejection.already_set_up(name)
+  if named.was_loaded() { fail Impossible.already_loaded(name) }
+  fail Impossible.already_set_up(name)
 }

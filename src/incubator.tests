@@ -31,5 +31,5 @@ test "dates can't go backward" {
 
 test "a tray is loaded once, before anything else happens to it" {
   expect replay("A load o\nA 1 r\nA load o") fails :already_loaded("A")
-  expect replay(each("A load o\na 1 d", "a turn cw")) fails :not_loaded("a")
+  expect replay(each("A load o\na 1 d", "a turn cw")) fails :unknown_tray("a")
 }

@@ -57,7 +57,7 @@ fn apply_line(edit incubator: Incubator, line: [u8], number: Int) -> Text? {
   claim every Incubator.apply(applied, _, _) returned _ { identical(incubator, applied) }
 
   parsed = lines.parse_line(line) catch e { return messages.unreadable(e) }
-  incubator.apply(try parsed, number) catch e { return messages.rejection(e) }
+  incubator.apply(try parsed, number) catch e { return messages.impossible(e) }
   none
 }
 

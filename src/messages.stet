@@ -1,8 +1,8 @@
 // Tells the keeper why a line or a tray's name was refused.
 import ./batches { BadName }
-import ./incubator { Rejection }
+import ./incubator { Impossible }
 import ./notation { Unreadable }
-import ./tray { Code, Conflict, Refusal }
+import ./tray { Code, Conflict, ImpossibleInTray }
 import ./view { Shape, Spot }
 
 pub fn unreadable(reason: Unreadable) -> Text {
@@ -25,12 +25,12 @@ pub fn unreadable(reason: Unreadable) -> Text {
   }
 }
 
-pub fn rejection(reason: Rejection) -> Text {
+pub fn impossible(reason: Impossible) -> Text {
   match reason {
     :earlier_date(latest) => "dates can't go backward, and the log has reached {latest}"
     :already_loaded(name) => "tray {name} is already loaded: give a new batch a new name"
     :already_set_up(name) => "tray {name} is already set up: give a new tray a new name"
-    :not_loaded(name) => "tray {name} hasn't been loaded or set up"
+    :unknown_tray(name) => "tray {name} hasn't been loaded or set up"
     :unmatched_move(0, 0) =>
       "no egg is moved: write m where each is lifted, and where it's put down"
     :unmatched_move(lifted, put_down) =>
@@ -41,13 +41,13 @@ pub fn rejection(reason: Rejection) -> Text {
       source = "tray {from} has {shape_text(from_shape)}"
       "as they face now, {source}, but tray {to} has {shape_text(to_shape)}"
     }
-    :in_tray(name, refusal) => tray_refusal(name, refusal)
+    :in_tray(name, in_tray) => impossible_in_tray(name, in_tray)
   }
 }
 
 pub fn bad_name(reason: BadName) -> Text {
   match reason {
-    :unknown(name) => "the log has no tray called '{name}'"
+    :unknown_tray(name) => "the log has no tray called '{name}'"
     :set_up_empty(name) =>
       "tray {name} was set up empty, and eggs are listed under the tray where they were loaded"
   }
@@ -55,8 +55,8 @@ pub fn bad_name(reason: BadName) -> Text {
 
 fn number_of(char: Char) -> Text { "U+{Int(char).hex(4).upper_ascii()}" }
 
-fn tray_refusal(name: Str, refusal: Refusal) -> Text {
-  match refusal {
+fn impossible_in_tray(name: Str, reason: ImpossibleInTray) -> Text {
+  match reason {
     :no_eggs => "tray {name} is loaded with no eggs"
     :no_positions => "tray {name} is set up with no positions"
     :uneven_rows => "the rows of tray {name} differ in length: write . for each gap"
@@ -85,7 +85,7 @@ fn code_meaning(code: Code) -> Text {
 
 fn known_fact(tray: Str, code: Code, conflict: Conflict) -> Text {
   match conflict {
-    :never_loaded => "no egg was loaded there"
+    :never_filled => "no egg was loaded there"
     :moved_away(loaded_at, line) => "{egg_in(tray, loaded_at)} was moved away on line {line}"
     :ruled_out(loaded_at, mark) => {
       egg = egg_in(tray, loaded_at)

@@ -94,10 +94,10 @@ fn Incubator.check_move(self, from: Half, to: Half, line: Int) -> (List<Place>, 
     lists_places(result.0, from, :lifted) and lists_places(result.1, to, :put_down)
   }
 
-  source = @trays.get(from.tray) else fail Rejection.not_loaded(from.tray)
-  source.check_row(@eggs, from.row, from.codes) catch e { fail Rejection.in_tray(from.tray, e) }
+  source = @trays.get(from.tray) else fail Impossible.unknown_tray(from.tray)
+  source.check_row(@eggs, from.row, from.codes) catch e { fail Impossible.in_tray(from.tray, e) }
 
-  target = @trays.get(to.tray) else fail Rejection.not_loaded(to.tray)
+  target = @trays.get(to.tray) else fail Impossible.unknown_tray(to.tray)
   {
     if from.tray == to.tray and from.row == to.row {
       target.check_refill(@eggs, to.row, to.codes, from.codes, line)
@@ -105,13 +105,13 @@ fn Incubator.check_move(self, from: Half, to: Half, line: Int) -> (List<Place>, 
       target.check_row(@eggs, to.row, to.codes)
     }
   } catch e {
-    fail Rejection.in_tray(to.tray, e)
+    fail Impossible.in_tray(to.tray, e)
   }
 
   sources = places_with(from, :lifted)
   targets = places_with(to, :put_down)
   if sources.is_empty() or sources.size != targets.size {
-    fail Rejection.unmatched_move(sources.size, targets.size)
+    fail Impossible.unmatched_move(sources.size, targets.size)
   }
 
   (sources, targets)
@@ -182,20 +182,20 @@ fn Incubator.move_all(edit self, from: Str, to: Str, stamp: Stamp) {
   claim if succeeds { @is_after_move_all(old self, from, to, stamp) }
   claim @only_moved(old self, from, to, stamp)
 
-  source = @trays.get(from) else fail Rejection.not_loaded(from)
-  target = @trays.get(to) else fail Rejection.not_loaded(to)
-  if from == to { fail Rejection.same_tray(from) }
+  source = @trays.get(from) else fail Impossible.unknown_tray(from)
+  target = @trays.get(to) else fail Impossible.unknown_tray(to)
+  if from == to { fail Impossible.same_tray(from) }
   places = source.occupied_places(@eggs)
-  if places.is_empty() { fail Rejection.nothing_to_move(from) }
+  if places.is_empty() { fail Impossible.nothing_to_move(from) }
 
   // This shows that the tray holds an egg, as `can_move_all` requires.
   prove places.has(places[0]) and source.is_occupied(@eggs, places[0])
   if source.view.shape() != target.view.shape() {
-    fail Rejection.different_shapes(from, source.view.shape(), to, target.view.shape())
+    fail Impossible.different_shapes(from, source.view.shape(), to, target.view.shape())
   }
 
   for place in places {
-    target.check(@eggs, place, :put_down) catch e { fail Rejection.in_tray(to, e) }
+    target.check(@eggs, place, :put_down) catch e { fail Impossible.in_tray(to, e) }
   }
 
   @carry(from, places, to, places, stamp)

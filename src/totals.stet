@@ -1,7 +1,6 @@
 // Counts eggs by their outcome.
 import ./batches { Batch }
 import ./egg { Egg, Outcome }
-import ./incubator { was_loaded_in }
 
 pub data Totals {
   hatched: Int = 0,
@@ -75,7 +74,7 @@ pub proof fn no_egg_is_counted_twice(shown: [Batch], eggs: [Egg], outcome: Outco
 }
 
 spec fn is_shown(egg: Egg, shown: [Batch]) -> Bool {
-  any batch in shown { was_loaded_in(egg, batch.tray) }
+  any batch in shown { egg.was_loaded_in(batch.tray) }
 }
 
 proof fn one_more_tray(shown: [Batch], eggs: [Egg], outcome: Outcome) {
@@ -85,7 +84,7 @@ proof fn one_more_tray(shown: [Batch], eggs: [Egg], outcome: Outcome) {
   spec last = shown[shown.size - 1]
   claim eggs.count(egg => egg.outcome() == outcome and is_shown(egg, shown))
     == eggs.count(egg => egg.outcome() == outcome and is_shown(egg, earlier))
-      + eggs_with(outcome, eggs.filter(egg => was_loaded_in(egg, last.tray)))
+      + eggs_with(outcome, eggs.filter(egg => egg.was_loaded_in(last.tray)))
 
   if eggs.size > 0 { one_more_tray(shown, eggs[..eggs.size - 1], outcome) }
 }

@@ -1,5 +1,5 @@
-// A tray's positions, and which egg each one has. A position goes by where it was when the tray was
-// new, and an egg by its index in the incubator's `eggs`, so only a move changes which egg a
+// A tray's positions, and which egg each one has. A position goes by its home, which no turn
+// changes, and an egg by its index in the incubator's `eggs`, so only a move changes which egg a
 // position has.
 part tray_loading, tray_rows, tray_moves
 
@@ -12,11 +12,12 @@ pub type Code = empty | unchecked | entry(Action) | lifted | put_down
 
 // Why a code can't be true of its position.
 pub type Conflict =
-  | never_loaded
+  | never_filled  // No egg was ever loaded or put down there.
   | ruled_out(loaded_at: Spot, by_mark: Mark)
   | moved_away(loaded_at: Spot, line: Int)
 
-pub type Refusal =
+// The reasons that one tray can see by itself. The incubator passes them on with the tray's name.
+pub type ImpossibleInTray =
   | no_eggs
   | no_positions
   | uneven_rows
@@ -37,7 +38,7 @@ pub type Tray {
   pub readonly batch_end: Size,
 }
   claim @batch_start <= @batch_end
-  claim every home, _ in @slots { @view.loaded.has(home) }
+  claim every home, _ in @slots { @view.home_shape.has(home) }
   // No egg is in two positions.
   claim every home, id in @slots {
     every other_home, other_id in @slots { home == other_home or id != other_id }

@@ -65,7 +65,7 @@ test "a row has to match what's in the tray" {
     stamp,
   ) fails :no_such_row(_)
   expect tray.write_row(edit eggs, 2, [:unchecked, :unchecked, :unchecked], stamp) fails :conflict(
-    _, :unchecked, :never_loaded,
+    _, :unchecked, :never_filled,
   )
   expect tray.write_row(edit eggs, 2, [:empty, :unchecked, :empty], stamp) fails :conflict(
     _,

@@ -60,9 +60,9 @@ pub fn Tray.load(name: Str, layout: [List<Bool>], stamp: Stamp, edit eggs: List<
       and every id: Size { result.has(id) == ((old eggs).size <= id < eggs.size) }
   }
 
-  if not layout.any(row => row.has(true)) { fail Refusal.no_eggs }
+  if not layout.any(row => row.has(true)) { fail ImpossibleInTray.no_eggs }
   shape = Shape { rows: layout.size, positions: layout[0].size }
-  if not layout.all(row => row.size == shape.positions) { fail Refusal.uneven_rows }
+  if not layout.all(row => row.size == shape.positions) { fail ImpossibleInTray.uneven_rows }
 
   shared_name = Frozen.of(copy name)
   batch_start = eggs.size
@@ -112,8 +112,8 @@ pub fn Tray.set_up(name: Str, lengths: [Size]) -> Tray {
     result.name.value == name and result.is_newly_set_up(lengths)
   }
 
-  if not lengths.any(length => length > 0) { fail Refusal.no_positions }
+  if not lengths.any(length => length > 0) { fail ImpossibleInTray.no_positions }
   shape = Shape { rows: lengths.size, positions: lengths[0] }
-  if not lengths.all(length => length == shape.positions) { fail Refusal.uneven_rows }
+  if not lengths.all(length => length == shape.positions) { fail ImpossibleInTray.uneven_rows }
   Tray { name: Frozen.of(copy name), view: View(shape), slots: Map(), batch_start: 0, batch_end: 0 }
 }

@@ -33,7 +33,7 @@ fn Tray.conflict(self, eggs: [Egg], place: Place, found: Found) -> Conflict {
   departure = match found {
     :egg(id, latest) => return :ruled_out(eggs[id].loaded_at(), latest)
     :lifted(just_now) => just_now
-    :nothing => @departures.get(@view.home(place)) else return :never_loaded
+    :nothing => @departures.get(@view.home(place)) else return :never_filled
   }
 
   :moved_away(eggs[departure.id].loaded_at(), departure.line)
@@ -41,7 +41,7 @@ fn Tray.conflict(self, eggs: [Egg], place: Place, found: Found) -> Conflict {
 
 fn Tray.check_against(self, eggs: [Egg], place: Place, code: Code, found: Found) {
   if not found.allows(code) {
-    fail Refusal.conflict(place, code, @conflict(eggs, place, found))
+    fail ImpossibleInTray.conflict(place, code, @conflict(eggs, place, found))
   }
 }
 
@@ -60,8 +60,8 @@ fn Tray.check_fit(self, row: Int, codes: [Code]) {
   claim succeeds == @fits(row, codes)
 
   shape = @view.shape()
-  if not (1 <= row <= shape.rows) { fail Refusal.no_such_row(shape) }
-  if codes.size != shape.positions { fail Refusal.wrong_length(shape, codes.size) }
+  if not (1 <= row <= shape.rows) { fail ImpossibleInTray.no_such_row(shape) }
+  if codes.size != shape.positions { fail ImpossibleInTray.wrong_length(shape, codes.size) }
 }
 
 pub spec fn Tray.can_write(self, eggs: [Egg], row: Int, codes: [Code]) -> Bool {

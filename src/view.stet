@@ -1,4 +1,6 @@
-// The geometry of a tray: which position, as it was loaded, the keeper is looking at today.
+// The geometry of a tray: which of its positions the keeper is looking at today.
+//
+// A position's *home* is the place where it was before any turn, when the tray was new.
 
 // Rows count from the back of the tray, and positions from the left. Both start at 1.
 pub data Place { row: Int, position: Int }
@@ -28,7 +30,8 @@ pub table Turn | clockwise_quarters: Int {
 
 type Quarters = Int where 0 <= it <= 3
 
-pub type View { pub readonly loaded: Shape, clockwise_quarters: Quarters }
+// `home_shape` is the tray's shape before any turn.
+pub type View { pub readonly home_shape: Shape, clockwise_quarters: Quarters }
 
 pub fn View.new(shape: Shape) -> View {
   claim result.shape() == shape
@@ -36,19 +39,19 @@ pub fn View.new(shape: Shape) -> View {
     if shape.has(place) { result.home(place) == place }
   }
 
-  View { loaded: shape, clockwise_quarters: 0 }
+  View { home_shape: shape, clockwise_quarters: 0 }
 }
 
 // The tray's shape as it faces now.
 pub fn View.shape(self) -> Shape {
-  if @clockwise_quarters % 2 == 0 { return @loaded }
-  Shape { rows: @loaded.positions, positions: @loaded.rows }
+  if @clockwise_quarters % 2 == 0 { return @home_shape }
+  Shape { rows: @home_shape.positions, positions: @home_shape.rows }
 }
 
-// Returns where the place that's now seen at `seen` was when the tray was loaded.
+// Returns the home of the position that's now seen at `seen`.
 pub fn View.home(self, seen: Place) -> Place {
   require @shape().has(seen)
-  claim @loaded.has(result)
+  claim @home_shape.has(result)
 
   from_front = @shape().rows + 1 - seen.row
   from_right = @shape().positions + 1 - seen.position
@@ -99,11 +102,11 @@ pub proof fn places_stay_apart(view: View, a: Place, b: Place) {
 
 // However the tray faces, each of its positions is seen somewhere.
 pub proof fn no_position_is_hidden(view: View, home: Place) {
-  require view.loaded.has(home)
+  require view.home_shape.has(home)
   claim any seen: Place { view.shape().has(seen) and view.home(seen) == home }
 
-  from_front = view.loaded.rows + 1 - home.row
-  from_right = view.loaded.positions + 1 - home.position
+  from_front = view.home_shape.rows + 1 - home.row
+  from_right = view.home_shape.positions + 1 - home.position
   place = match view.clockwise_quarters {
     0 => home
     1 => Place { row: home.position, position: from_front }

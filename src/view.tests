@@ -1,13 +1,13 @@
-// Draws a tray that was loaded as "abc" behind "def", as it's seen after the turns.
+// Draws a tray that began as "abc" behind "def", as it's seen after the turns.
 fn seen_after(turns: [Turn]) -> Text {
-  loaded = ["abc", "def"]
+  at_home = ["abc", "def"]
   var view = View(Shape { rows: 2, positions: 3 }), rows = List<Text>()
   for turn in turns { view = view.turned(turn) }
   for row in 1..=view.shape().rows {
     var letters = ""
     for position in 1..=view.shape().positions {
       home = view.home(Place { row, position })
-      letters.add(loaded[home.row - 1][home.position - 1..home.position])
+      letters.add(at_home[home.row - 1][home.position - 1..home.position])
     }
 
     rows.push(letters)
