@@ -5,6 +5,9 @@ import ./incubator { Incubator, eggs_count_where_they_were_loaded }
 // The eggs that were loaded in a tray, wherever they are now.
 pub data Batch { tray: Str, eggs: [Egg] }
 
+// The batches for a report. `is_named` says whether the keeper chose them.
+pub data Selection { batches: List<Batch>, is_named: Bool }
+
 pub type BadName = unknown_tray(Text) | set_up_empty(Text)
 pub data BadNames { mistakes: List<BadName> }
 
@@ -15,6 +18,15 @@ spec fn is_loaded(incubator: Incubator, name: Text) -> Bool {
 // Says whether the batch has every egg whose history begins in its tray, in order, and no other.
 pub spec fn Batch.is_from(self, eggs: [Egg]) -> Bool {
   @eggs == eggs.filter(egg => egg.was_loaded_in(@tray))
+}
+
+// Selects the trays that the keeper named, or all of them if there are no names.
+pub fn select(incubator: Incubator, names: Set<Text>) -> Selection {
+  if names.is_empty() {
+    return Selection { batches: all(incubator), is_named: false }
+  }
+
+  Selection { batches: named(incubator, names), is_named: true }
 }
 
 // Returns the batch of each loaded tray, in the order of the log.

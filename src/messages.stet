@@ -1,9 +1,29 @@
-// Tells the keeper why a line or a tray's name was refused.
+// Words the command's messages, and prints them.
+import io
+import system
 import ./batches { BadName }
 import ./incubator { Impossible }
 import ./notation { Unreadable }
 import ./tray { Code, Conflict, ImpossibleInTray }
 import ./view { Shape, Spot }
+
+pub const program_name = "hatch"
+
+// Every message leaves by this route, apart from those that `cli` prints about the options.
+//
+// It's escaped because it may quote what the keeper typed, and print_error lets color codes
+// through. `io.report` escapes by itself, but would cut a long name short.
+pub fn print(message: Str) {
+  io.print_error(system.unquoted_line("{program_name}: {message}"))
+}
+
+pub fn refused_line(number: Int, reason: Str) -> Text { "line {number}: {reason}" }
+
+pub fn no_report(refused_lines: Int) -> Text {
+  "{refused_lines.with_noun("line")} refused, so there's no report"
+}
+
+pub fn incomplete_report(error: io.Error) -> Text { "the report is incomplete: {error}" }
 
 pub fn unreadable(reason: Unreadable) -> Text {
   match reason {

@@ -1,20 +1,19 @@
 // Lays out the report. The totals come last, so that they're what stays on the screen.
 import unicode
-import ./batches { Batch }
+import ./batches { Selection }
 import ./egg { Egg }
 import ./totals { Totals }
 
-// With several trays, the totals end with their sum, in a row called `sum_label`.
-pub fn write<E>(shown: [Batch], sum_label: Str, add: fn([u8]) fails E) {
-  if shown.is_empty() { return add("No trays are loaded.\n") }
+pub fn write<E>(selection: Selection, add: fn([u8]) fails E) {
+  if selection.batches.is_empty() { return add("No trays are loaded.\n") }
 
-  for batch in shown {
+  for batch in selection.batches {
     add("Tray {batch.tray}\n")
     for loaded_egg in batch.eggs { add(history(loaded_egg)) }
     add("\n")
   }
 
-  add(summary(shown, sum_label))
+  add(summary(selection))
 }
 
 fn history(egg: Egg) -> Text {
@@ -35,7 +34,10 @@ fn history(egg: Egg) -> Text {
   text
 }
 
-fn summary(shown: [Batch], sum_label: Str) -> Text {
+// With several trays, the totals end with their sum.
+fn summary(selection: Selection) -> Text {
+  shown = selection.batches
+  sum_label = if selection.is_named { "Together" } else { "All trays" }
   var rows: List<List<Text>> = [
     ["Tray", "Loaded", "Hatched", "Infertile", "Dead", "Removed", "Incubating", "Hatch rate"],
   ]
