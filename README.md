@@ -1,15 +1,18 @@
 # hatch
 
-Reads shorthand notes on trays of incubating eggs, and prints each egg's history and each tray's
-hatch totals. You write each row as you see it that day, and `hatch` follows the eggs through turns,
-moves and removals.
+`hatch` is a command for people who hatch eggs in an incubator. You keep a log in a text file, with
+a short line of codes for each row of eggs that you check. `hatch` reads it, and prints each egg's
+history and each tray's hatch totals. You write each row as you see it that day, and `hatch` works
+out which egg is which, however you've turned the tray, moved eggs or taken some out.
+
+## A first report
+
+Build the command with Stet, from this folder:
 
     stet build -o tmp/hatch
-    tmp/hatch examples/spring.log    # with no file, it reads standard input
 
-## The log
-
-This is examples/spring.log:
+This log is examples/spring.log. It loads seven eggs in tray A, and checks them on three days. Each
+check gives the tray, the row and a code for each position, such as `d` for developing.
 
     2027-03-01
     A load oooo ooo.   # two rows of four, with a gap at the front right
@@ -32,6 +35,56 @@ This is examples/spring.log:
     A 3 hx
     A 4 -h
 
+Give the log to `hatch` to get its report. If you name no file, it reads standard input.
+
+    $ tmp/hatch examples/spring.log
+    Tray A
+      Egg 1.1: incubating
+        2027-03-01  loaded      row 1, position 1 (line 2)
+        2027-03-08  developing  row 1, position 1 (line 5)
+        2027-03-15  developing  row 2, position 4 (line 12)
+      Egg 1.2: hatched
+        2027-03-01  loaded      row 1, position 2 (line 2)
+        2027-03-08  developing  row 1, position 2 (line 5)
+        2027-03-15  developing  row 2, position 3 (line 12)
+        2027-03-22  hatched     row 3, position 1 (line 19)
+      Egg 1.3: infertile
+        2027-03-01  loaded      row 1, position 3 (line 2)
+        2027-03-08  infertile   row 1, position 3 (line 5)
+        2027-03-08  removed     row 1, position 3 (line 7)
+      Egg 1.4: removed
+        2027-03-01  loaded      row 1, position 4 (line 2)
+        2027-03-08  developing  row 1, position 4 (line 5)
+        2027-03-15  developing  row 2, position 1 (line 12)
+        2027-03-15  removed     row 2, position 1 (line 13)
+      Egg 2.1: hatched
+        2027-03-01  loaded      row 2, position 1 (line 2)
+        2027-03-08  developing  row 2, position 1 (line 6)
+        2027-03-15  developing  row 1, position 4 (line 11)
+        2027-03-22  hatched     row 4, position 2 (line 20)
+      Egg 2.2: dead
+        2027-03-01  loaded      row 2, position 2 (line 2)
+        2027-03-08  developing  row 2, position 2 (line 6)
+        2027-03-15  dead        row 1, position 3 (line 11)
+        2027-03-22  dead        row 3, position 2 (line 19)
+      Egg 2.3: hatched
+        2027-03-01  loaded      row 2, position 3 (line 2)
+        2027-03-08  developing  row 2, position 3 (line 6)
+        2027-03-15  developing  row 1, position 2 (line 11)
+        2027-03-22  hatched     row 2, position 2 (line 18)
+
+    Tray  Loaded  Hatched  Infertile  Dead  Removed  Incubating  Hatch rate
+    A          7        3          1     1        1           1         42%
+
+An egg is named for where it was loaded, so egg 2.3 began in row 2, position 3. Its history says
+where you saw it each time.
+
+In the totals, each egg is counted under one outcome. One that was found hatched, infertile or dead
+stays there when you take it out, and Removed counts the others that you took out. The hatch rate is
+hatched out of loaded, rounded down.
+
+## Writing a log
+
 | Line | Meaning |
 |-|-|
 | `2027-03-01` | The date of the lines that follow. Dates are optional, and can't go backward. |
@@ -52,13 +105,6 @@ Row 1 is the one farthest from you, and a row reads from left to right.
 | `x` | dead | `.` | empty |
 | `h` | hatched | `m` | moved, only in a move |
 
-Invisible characters, such as a zero-width space or a direction mark, are dropped from a name or a
-date, and ignored if they stand alone between words. Flags such as England's and Scotland's are kept
-whole, so they name different trays. In any other word, an invisible character is refused. So is a
-control character outside a comment, and an odd line break anywhere. The message gives its number:
-
-    hatch: line 2: the line has an invisible character, U+200B
-
 ### Three mistakes that get no warning
 
 - **A chick counts as hatched only if you write `h` before `r`.** Write `A 1 hh` and then `A 1 rr`.
@@ -69,6 +115,8 @@ control character outside a comment, and an odd line break anywhere. The message
   lines run together, and if the first ends in a comment, the second is lost.
 
 ## Moving eggs
+
+This log is examples/basket.log. It moves three eggs from tray A to a hatching basket, H.
 
     2027-03-01
     A load oooo
@@ -85,41 +133,40 @@ for one that was already there, and `.` for an empty position. The eggs keep the
 to right. The left half takes effect first, so `A 1 mrmm to A 1 mmm.` removes an egg and closes the
 gap.
 
-An egg keeps its name, and is listed and counted under the tray where it was loaded. So this log's
-report has no tray H, and A's hatch rate is 50%:
+An egg can be moved whatever it was found to be, and to any empty position. `A to H` leaves H's own
+eggs where they are, and is refused if one of them is in the way.
 
+An egg keeps its name, and is listed and counted under the tray where it was loaded. So this log's
+report has no tray H, and ends like this:
+
+    $ tmp/hatch examples/basket.log | tail -n 8
       Egg 1.4: hatched
         2027-03-01  loaded      row 1, position 4 (line 2)
         2027-03-19  developing  row 1, position 4 (line 4)
         2027-03-19  moved       tray A, row 1, position 4 to tray H, row 2, position 4 (line 6)
         2027-03-22  hatched     tray H, row 2, position 4 (line 8)
 
-## The report
-
-An egg is named for where it was loaded, so egg 2.3 began in row 2, position 3. Its history says
-where you saw it each time. The report for examples/spring.log ends like this:
-
-      Egg 2.3: hatched
-        2027-03-01  loaded      row 2, position 3 (line 2)
-        2027-03-08  developing  row 2, position 3 (line 6)
-        2027-03-15  developing  row 1, position 2 (line 11)
-        2027-03-22  hatched     row 2, position 2 (line 18)
-
     Tray  Loaded  Hatched  Infertile  Dead  Removed  Incubating  Hatch rate
-    A          7        3          1     1        1           1         42%
-
-Each egg is in one column. One that was found hatched, infertile or dead stays there when you take
-it out, and Removed counts the others that you took out. The hatch rate is hatched out of loaded,
-rounded down.
+    A          4        2          1     1        0           0         50%
 
 ## Reporting on some trays
 
-    tmp/hatch --tray C --tray A season.log
+This log is examples/season.log, which has three trays:
 
-This prints the histories and totals of C and then A, and no others. A tray's eggs are those that
-were loaded in it, wherever they are now. With more than one tray, the last row adds up those above
-it, and is called `Together` in place of `All trays`:
+    2027-03-01
+    A load oo
+    B load o
+    C load ooo
+    2027-03-22
+    A 1 hh
+    B 1 x
+    C 1 hi-
 
+Name trays with `--tray` to print just their histories and totals, in that order. A tray's eggs are
+those that were loaded in it, wherever they are now. With more than one tray, the last row adds up
+those above it, and is called `Together` in place of `All trays`:
+
+    $ tmp/hatch --tray C --tray A examples/season.log | tail -n 4
     Tray      Loaded  Hatched  Infertile  Dead  Removed  Incubating  Hatch rate
     C              3        1          1     0        0           1         33%
     A              2        2          0     0        0           0        100%
@@ -148,10 +195,30 @@ for a refused line, 2 for a wrong option, a name that isn't a loaded tray's or a
 read, and 3 if the report can't be written. A closed pipe, as with `| head`, ends the command
 quietly with 141.
 
+## Characters that you can't see
+
+Text that's pasted, or typed on some keyboards, can hold invisible characters, such as a zero-width
+space or a direction mark. These are dropped from a name or a date, and ignored if they stand alone
+between words. Flags such as England's and Scotland's are kept whole, so they name different trays.
+In any other word, an invisible character is refused. So is a control character outside a comment,
+and an odd line break anywhere. The message gives the character's number:
+
+    $ printf 'A load oo\nA 1 d\342\200\213d\n' | tmp/hatch
+    hatch: line 2: the line has an invisible character, U+200B
+    hatch: 1 line refused, so there's no report
+
 ## What's proved and what's tested
 
-The proofs cover what happens between reading your log and printing the report. Reading and printing
-are only tested. These rules are proved, for any number of trays of any size:
+Stet's compiler can prove that a rule holds for every input, while a test only tries some. The
+proofs cover what happens between reading your log and printing the report. To run the proofs and
+then the tests:
+
+    stet prove --thorough
+    stet test --thorough --scripts
+
+### Proved
+
+These rules are proved, for any number of trays of any size:
 
 - **Loading** makes one egg for each filled position. The egg is named for that position for good,
   and its history is just its loading. No other entry adds an egg, and none loses one. A tray that's
@@ -182,21 +249,19 @@ are only tested. These rules are proved, for any number of trays of any size:
 - **The full report's trays** are all those that were loaded, in the log's order.
 - **The sum of several trays** counts each of their eggs once, under its outcome, and no other egg.
 
-These are only tested:
+### Only tested
 
-- splitting the log into lines, passing every one on, and keeping the trays from line to line
-- reading the notation, including what's a comment, which tray a name means, and refusing an `m` in
-  an ordinary row or a code other than `m`, `-` and `.` in a right half
-- printing each refusal, with its line number and the right reason, including the tray and the
-  earlier line that the reason names, or the number of an invisible or control character
-- ignoring a comment after a date, and a direction mark in a name or a date
-- keeping control characters out of every message
-- reading `--tray`: which tray a name means, keeping every name in the order that you typed them,
-  showing all trays if you named none, and giving a message and no report for a refused name
-- printing a report for every log with no refused line or name: showing each chosen tray
-  with its own totals, their sum as "All trays" or "Together", each egg's name and history, each
-  number under its heading, and the hatch rates
-- the exit codes, including 3 on a full disk
+- **Reading the log is only tested.** That means taking its lines in turn, carrying the trays from
+  one to the next, and working out what each line says. It includes all the rules for comments,
+  names and characters that you can't see.
+- **Reading `--tray` is only tested.** That means which trays your names stand for and in what
+  order, and that you get every tray if you name none.
+- **Printing the report is only tested.** The histories and counts are proved, but it isn't proved
+  that they're printed in the right places, that the hatch rates are right, or that every good log
+  gets a report.
+- **The messages and exit codes are only tested,** apart from the rule above about a refused line.
+  The tests check that each refusal is printed with the right line and reason, and that no message
+  sends a control character to your terminal.
 
 The tests compare the whole command with a model that really moves its eggs. Their generated logs
 interleave up to four trays of up to 12 by 12 with moves, dates, comments and mistakes, and some are
